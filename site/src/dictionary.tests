@@ -1,0 +1,15 @@
+test "everyday words, plurals and rare words are all accepted" {
+  expect is_word(each("ACE", "COAT", "ZESTY", "CATS", "HOMES", "MOVED", "ORYX"))
+}
+
+test "other text is refused" {
+  expect not is_word(each("", "CA", "CTA", "cat", "CAT ", "ACE ACT"))
+}
+
+test "each word is listed once, in capitals, and has three to five letters" {
+  listed = words_in(everyday) + words_in(others)
+  expect listed.size == all_words.size
+  for word in listed {
+    expect 3 <= word.size <= 5 and word.all(letter => letter is 'A'..='Z')
+  }
+}
