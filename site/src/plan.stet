@@ -76,3 +76,5 @@ pub fn Plan.van_to(self, house: Int) -> Van? {
 }
 
 pub fn Plan.cargo(self, van: Van) -> Letter { @words[van.from][van.leaver] }
+
+pub fn Plan.houses(self) -> List<Size> { List.filled_by(@words.size, house => house) }

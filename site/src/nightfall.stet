@@ -1,0 +1,65 @@
+// What a plan comes to: the word in each house by nightfall, and whether the town is won.
+import ./dictionary { Word, is_word }
+import ./household { after_move }
+import ./plan { Plan }
+
+pub type Outlook = unplanned | only_sending | only_taking | same_word | not_a_word | new_word
+
+// This is none until the house both sends a letter and takes one in.
+pub fn evening_word(plan: Plan, house: Int) -> Word? {
+  leaving = try plan.van_from(house)
+  arriving = try plan.van_to(house)
+  after_move(plan.words[house], leaving.leaver, plan.cargo(arriving), arriving.gap)
+}
+
+pub fn outlook(plan: Plan, house: Int) -> Outlook {
+  match evening_word(plan, house) {
+    some(word) if word == plan.words[house] => :same_word
+    some(word) if is_word(word) => :new_word
+    some(_) => :not_a_word
+    none if plan.van_from(house) is not none => :only_sending
+    none if plan.van_to(house) is not none => :only_taking
+    none => :unplanned
+  }
+}
+
+// The brief's rule for one house. It loses a letter and gains one, and then spells a built-in word
+// that isn't its original.
+pub spec fn has_moved_well(plan: Plan, house: Int) -> Bool {
+  any leaving in plan.vans {
+    any arriving in plan.vans {
+      leaving.from == house and arriving.to == house and {
+        newcomer = plan.words[arriving.from][arriving.leaver]
+        word = after_move(plan.words[house], leaving.leaver, newcomer, arriving.gap)
+        is_word(word) and word != plan.words[house]
+      }
+    }
+  }
+}
+
+pub fn lights_up(plan: Plan, house: Int) -> Bool {
+  claim result == has_moved_well(plan, house)
+
+  outlook(plan, house) == :new_word
+}
+
+pub fn count_lit(plan: Plan) -> Int { plan.houses().count(house => lights_up(plan, house)) }
+
+// Every house sends a letter and takes one in, so the bell may ring.
+pub fn is_complete(plan: Plan) -> Bool {
+  claim result == every house in 0..plan.words.size {
+    plan.vans.count(van => van.from == house) == 1 and plan.vans.count(van => van.to == house) == 1
+  }
+
+  plan.houses().all(house => evening_word(plan, house) is not none)
+}
+
+// This isn't told which move the town was built from, so any plan that keeps the rules wins.
+pub fn wins(plan: Plan) -> Bool {
+  claim result == every house in 0..plan.words.size { has_moved_well(plan, house) }
+
+  // Nobody is left with a winning plan and a bell that won't ring.
+  claim if result { is_complete(plan) }
+
+  plan.houses().all(house => lights_up(plan, house))
+}
