@@ -7,14 +7,14 @@ pub type Word = List<Letter>
 const everyday: Str = embed "words/everyday.txt"
 const others: Str = embed "words/others.txt"
 
-const all_words: Set<Word> = Set.of(words_in(everyday) + words_in(others))
+// Towns are built from these words alone, so that no town needs a rare one.
+pub const everyday_words: Set<Word> = Set.of(words_in(everyday))
+
+const other_words: Set<Word> = Set.of(words_in(others))
 
 fn words_in(text: Str) -> List<Word> { text.words().list().map(word => word.bytes.list()) }
 
 // A player may use any built-in word, including plurals and rare ones.
-pub fn is_word(word: [Letter]) -> Bool { all_words.has(word) }
-
-// Towns are built from these words alone, so that no town needs a rare one.
-pub fn everyday_words() -> List<Word> { words_in(everyday) }
+pub fn is_word(word: [Letter]) -> Bool { everyday_words.has(word) or other_words.has(word) }
 
 pub fn spelled(word: [Letter]) -> Text { word.utf8_lossy() }

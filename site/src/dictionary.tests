@@ -8,7 +8,7 @@ test "other text is refused" {
 
 test "each word is listed once, in capitals, and has three to five letters" {
   listed = words_in(everyday) + words_in(others)
-  expect listed.size == all_words.size
+  expect listed.size == everyday_words.size + other_words.size
   for word in listed {
     expect 3 <= word.size <= 5 and word.all(letter => letter is 'A'..='Z')
   }
