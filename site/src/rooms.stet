@@ -1,0 +1,68 @@
+// Who is at each window of a house, and where a newcomer could squeeze in. Each x is measured from
+// the middle of the house.
+import ./dictionary { Letter, Word }
+import ./plan { Plan }
+import ./streets { lot_width }
+
+pub const widest_room = 46.0
+
+// A letter is known by the house that it woke up in, and its position in that word.
+pub data Tenant { home: Size, position: Size }
+
+pub data Room { key tenant: Tenant, x: F64, width: F64 }
+
+// A gap is marked at `x`, and takes any letter that's put down between `left` and `right`.
+pub data Gap { key number: Size, x: F64, left: F64, right: F64 }
+
+pub fn Tenant.letter(self, plan: Plan) -> Letter { plan.words[@home][@position] }
+
+pub table wall_width(word_size: Int) -> F64 {
+  3    => 172.0
+  4    => 204.0
+  else => 228.0
+}
+
+// Those who stay and the one who's coming, from left to right.
+pub fn rooms_in(plan: Plan, house: Size) -> List<Room> {
+  word_size = plan.words[house].size
+  var tenants = List.filled_by(word_size, position => Tenant { home: house, position })
+  if plan.van_to(house) is some(van) {
+    tenants.insert(van.gap, Tenant { home: van.from, position: van.leaver })
+  }
+
+  if plan.van_from(house) is some(van) {
+    tenants.retain(tenant => tenant != Tenant { home: house, position: van.leaver })
+  }
+
+  count = F64(tenants.size)
+  width = min(widest_room, (wall_width(word_size) - 12.0) / count)
+  List.filled_by(tenants.size, index => {
+    Room { tenant: tenants[index], x: (F64(index) - (count - 1.0) / 2.0) * width, width }
+  })
+}
+
+// What the windows spell so far, which may be a letter short or a letter over.
+pub fn word_so_far(plan: Plan, house: Size) -> Word {
+  rooms_in(plan, house).map(room => room.tenant.letter(plan))
+}
+
+// The gaps are among those who stay, since a second newcomer takes the place of the first.
+pub fn gaps_in(plan: Plan, house: Size) -> List<Gap> {
+  staying = rooms_in(plan, house).filter(room => room.tenant.home == house)
+  var gaps = List<Gap>()
+  var left = -lot_width / 2.0
+  for room in staying {
+    gaps.push(Gap {
+      number: room.tenant.position,
+      x: room.x - room.width / 2.0,
+      left,
+      right: room.x,
+    })
+
+    left = room.x
+  }
+
+  x = left + staying[0].width / 2.0
+  gaps.push(Gap { number: plan.words[house].size, x, left, right: lot_width / 2.0 })
+  gaps
+}

@@ -1,0 +1,25 @@
+import ./dictionary { spelled }
+import ./helpers { plan_of, van }
+import ./nightfall { evening_word }
+
+type Position = Int where 0 <= it <= 3
+type GapNumber = Int where 0 <= it <= 4
+
+test "a house is a letter short or a letter over until it has both its vans" {
+  plan = plan_of("CAT DOG", [van(0, 1, 1, 2)])
+  expect spelled(word_so_far(plan, 0)) == "CT"
+  expect spelled(word_so_far(plan, 1)) == "DOAG"
+  expect rooms_in(plan, 0).map(room => room.x) == [-23.0, 23.0]
+  expect rooms_in(plan, 1).map(room => room.x) == [-60.0, -20.0, 20.0, 60.0]
+}
+
+test "the windows spell the word that's judged" (leaver: Position, gap: GapNumber) {
+  plan = plan_of("JUMP FLOW", [van(0, leaver, 1, 0), van(1, 2, 0, gap)])
+  expect evening_word(plan, 0) == word_so_far(plan, 0)
+}
+
+test "the gaps cover the lot, and there's only one where the leaver was" {
+  gaps = gaps_in(plan_of("CAT DOG", [van(0, 1, 1, 2)]), 0)
+  expect gaps.map(gap => (gap.number, gap.left, gap.right))
+    == [(0, -120.0, -23.0), (2, -23.0, 23.0), (3, 23.0, 120.0)]
+}
