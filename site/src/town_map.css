@@ -1,0 +1,19 @@
+/* The countryside spills out of the viewBox, and is cut off here. */
+.map { overflow: clip; min-width: 0; min-height: 0; padding: 0 1rem }
+
+svg {
+  display: block;
+  width: 100%;
+  height: 100%;
+  overflow: visible;
+  stroke-linecap: round;
+  stroke-linejoin: round;
+  text-anchor: middle;
+  user-select: none;
+  -webkit-user-select: none;
+  -webkit-tap-highlight-color: transparent;
+}
+
+@media (max-width: 640px) {
+  .map { padding: 0 }
+}
