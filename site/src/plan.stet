@@ -1,6 +1,6 @@
 // The player's plan for moving day, which is a list of vans.
 import json { Json }
-import ./dictionary { Letter, Word }
+import ./dictionary { Letter, Word, spelled }
 
 // Houses are known by their positions in the town. The van takes the letter at position `leaver`
 // out of the house `from`, and settles it in a `gap` of the morning word in the house `to`.
@@ -78,3 +78,6 @@ pub fn Plan.van_to(self, house: Int) -> Van? {
 pub fn Plan.cargo(self, van: Van) -> Letter { @words[van.from][van.leaver] }
 
 pub fn Plan.houses(self) -> List<Size> { List.filled_by(@words.size, house => house) }
+
+// A house goes by its morning word all day.
+pub fn Plan.name_of(self, house: Size) -> Text { spelled(@words[house]) }

@@ -1,16 +1,18 @@
 // The map, which is drawn in layers from the ground up.
 import ./building { Building, Shingles }
-import ./dictionary { spelled }
 import ./game
+import ./hand
+import ./nightfall { outlook }
 import ./scenery { Scenery }
 import ./screen
+import ./sign { Sign }
 import ./windows { Windows }
 
 pub view TownMap() {
   live bounds = screen.layout.bounds()
-  live plan = game.plan
+  live plan = hand.preview
 
-  <div class="map">
+  <div class="map" on.click={hand.put_back()}>
     <svg
       viewBox="{@bounds.left} {@bounds.top} {@bounds.width} {@bounds.height}"
       role="group"
@@ -22,8 +24,9 @@ pub view TownMap() {
         <AtHouse house={house}><Building plan={@plan} house={house}/></AtHouse>
       }
       for house in @plan.houses() {
-        <AtHouse house={house} class="house" role="group" aria-label={spelled(@plan.words[house])}>
+        <AtHouse house={house} class="house" role="group" aria-label={@plan.name_of(house)}>
           <Windows plan={@plan} house={house}/>
+          <Sign outlook={outlook(@plan, house)}/>
         </AtHouse>
       }
     </svg>

@@ -1,3 +1,20 @@
 .sill { fill: color-mix(in oklab, var(--tint) 70%, #33261f) }
 .pane { fill: #fffdf7; stroke: color-mix(in oklab, var(--tint) 70%, #33261f); stroke-width: 1.6 }
 .letter { fill: var(--ink); font: 700 29px var(--font-heading) }
+
+.room, .tile { transition: translate 160ms, scale 160ms, rotate 160ms }
+.room:focus-visible .pane { stroke: var(--ink); stroke-width: 5 }
+
+@media (hover: hover) {
+  .room[tabindex="0"]:hover .tile { scale: 1.08 }
+}
+
+.newcomer .pane, [aria-pressed="true"] .pane { fill: var(--tint) }
+.newcomer .letter, [aria-pressed="true"] .letter { fill: #fff }
+[aria-pressed="true"] .tile { translate: 0 -7px; rotate: -6deg; scale: 1.08 }
+
+.reach { fill: transparent }
+.marker { pointer-events: none }
+.marker.passed-over { opacity: 0 }
+.pin { fill: #fff; stroke: var(--tint); stroke-width: 2 }
+.plus { stroke: var(--tint); stroke-width: 2.4 }

@@ -1,0 +1,42 @@
+// The letter that the player has picked up, and where they're thinking of putting it.
+import ./game
+import ./plan { Van }
+import ./rooms { Tenant }
+
+pub data Aim { house: Size, gap: Size }
+
+pub var held: Tenant? = none
+pub var aim: Aim? = none
+
+live proposed_van: Van? = if @held is some(tenant) { @aim?.van_for(tenant) } else { none }
+
+// The map shows the plan as it would be if the letter were let go now.
+pub live preview = if @proposed_van is some(van) { game.plan.with_vans([van]) } else { game.plan }
+
+pub fn Aim.van_for(self, tenant: Tenant) -> Van {
+  Van { from: tenant.home, leaver: tenant.position, to: @house, gap: @gap }
+}
+
+pub fn can_go_to(house: Size) -> Bool { @held is some(tenant) and tenant.home != house }
+
+pub fn pick_up(tenant: Tenant) {
+  @held = tenant
+  @aim = none
+}
+
+pub fn put_back() {
+  @held = none
+  @aim = none
+}
+
+pub fn toggle(tenant: Tenant) {
+  if @held == tenant { put_back() } else { pick_up(tenant) }
+}
+
+pub fn aim_at(target: Aim?) { @aim = target }
+
+// Books a van if the letter is aimed at a gap, and otherwise just puts it back.
+pub fn let_go() {
+  if @proposed_van is some(van) { game.book(van) }
+  put_back()
+}

@@ -1,0 +1,2 @@
+.map-button { outline: none }
+.map-button[tabindex="0"] { cursor: pointer }
