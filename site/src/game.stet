@@ -10,3 +10,9 @@ pub live town = Town(@place)
 pub live plan = Plan(@town.solution.words).with_vans(@vans)
 
 pub fn book(van: Van) { @vans = @plan.with_vans([van]).vans }
+
+pub fn cancel(house: Size) {
+  var changed = copy @plan
+  changed.cancel(house)
+  @vans = changed.vans
+}

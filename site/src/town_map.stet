@@ -3,14 +3,17 @@ import ./building { Building, Shingles }
 import ./game
 import ./hand
 import ./nightfall { outlook }
+import ./routes { routes_for }
 import ./scenery { Scenery }
 import ./screen
 import ./sign { Sign }
+import ./traffic { MovingVan, RouteLine }
 import ./windows { Windows }
 
 pub view TownMap() {
   live bounds = screen.layout.bounds()
   live plan = hand.preview
+  live routes = routes_for(@plan.vans, screen.layout)
 
   <div class="map" on.click={hand.put_back()}>
     <svg
@@ -23,12 +26,14 @@ pub view TownMap() {
       for house in @plan.houses() {
         <AtHouse house={house}><Building plan={@plan} house={house}/></AtHouse>
       }
+      for route in @routes key route.van.from { <RouteLine route={route}/> }
       for house in @plan.houses() {
         <AtHouse house={house} class="house" role="group" aria-label={@plan.name_of(house)}>
           <Windows plan={@plan} house={house}/>
           <Sign outlook={outlook(@plan, house)}/>
         </AtHouse>
       }
+      for route in @routes key route.van.from { <MovingVan route={route}/> }
     </svg>
   </div>
 }

@@ -1,0 +1,28 @@
+.route { fill: none; pointer-events: none }
+.casing { stroke: #fffdf7; stroke-width: 9 }
+.line { stroke: var(--tint); stroke-width: 6 }
+.arrow { fill: var(--tint); stroke: var(--tint); stroke-width: 2 }
+
+.current {
+  stroke: #ffffffcc;
+  stroke-width: 2.4;
+  stroke-dasharray: 1 15;
+  animation: flow 900ms linear infinite;
+}
+
+.van[aria-disabled="true"] { pointer-events: none }
+.wheels { stroke: #2b2530; stroke-width: 5 }
+.cab { fill: #fffdf7; stroke: var(--tint); stroke-width: 1.6 }
+.windshield { fill: #4d6b82 }
+.box { fill: var(--tint); stroke: #fffdf7; stroke-width: 1.6 }
+.cargo { fill: #fff; font: 700 22px var(--font-heading) }
+
+.cancel { fill: var(--ink); stroke: #fff; stroke-width: 1.8; opacity: 0 }
+.van[tabindex="0"]:is(:hover, :focus-visible) .cancel { opacity: 1 }
+.van:focus-visible .box { stroke: var(--ink); stroke-width: 4 }
+
+@media (hover: none) {
+  .van[tabindex="0"] .cancel { opacity: 1 }
+}
+
+@keyframes flow { to { stroke-dashoffset: -16 } }
