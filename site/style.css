@@ -8,6 +8,8 @@
   --ink: #33261f;
   --brass: #f4bf3f;
   --paper: light-dark(#fdf7ea, #191a30);
+  --rule: light-dark(#e2d5b8, #363857);
+  --gutter: 1.4rem;
 }
 
 /* Each house has a color, which its roof, its van and its van's route share. */
@@ -25,13 +27,19 @@
 
 main {
   display: grid;
-  grid-template: "masthead map" auto "desk map" minmax(0, 1fr) / 20rem minmax(0, 1fr);
+  grid-template:
+    "masthead map" auto
+    "ledger map" minmax(0, 1fr)
+    "desk map" auto
+    / 20rem minmax(0, 1fr);
   height: 100dvh;
   background: var(--paper);
 }
 
 .map { grid-area: map }
 .masthead { grid-area: masthead }
+.ledger { grid-area: ledger }
+.desk { grid-area: desk }
 
 @media (prefers-reduced-motion: reduce) {
   * { animation: none !important; transition: none !important }

@@ -1,8 +1,14 @@
+import ./desk { Desk }
+import ./game
+import ./ledger { Ledger }
+import ./masthead { Masthead }
 import ./town_map { TownMap }
 
 view Page() {
-  <main>
-    <header class="masthead"><h1>"Moving Day " <span>"for Letters"</span></h1></header>
+  <main class="light">
+    <Masthead/>
     <TownMap/>
+    <Ledger plan={game.plan}/>
+    <Desk/>
   </main>
 }

@@ -22,3 +22,5 @@ pub fn signs(tab: BrowserTab) -> List<Text> {
 }
 
 pub fn is_holding(tab: BrowserTab) -> Bool { tab.count(css(".gap")) > 0 }
+
+pub fn advice(tab: BrowserTab) -> Text { tab.texts(css(".advice")).join("") }

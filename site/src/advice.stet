@@ -1,0 +1,31 @@
+// The sentence that tells the player what to do next.
+import ./dictionary { spelled }
+import ./nightfall { Outlook, outlook }
+import ./plan { Plan }
+import ./rooms { word_so_far }
+
+fn houses_with(plan: Plan, wanted: Outlook) -> List<Size> {
+  plan.houses().filter(house => outlook(plan, house) == wanted)
+}
+
+pub fn next_step(plan: Plan) -> Text {
+  if plan.vans.is_empty() { return "Pick a letter in any house to move it out." }
+  if houses_with(plan, :not_a_word) is [house, ..] {
+    word = spelled(word_so_far(plan, house))
+    return "{word} isn’t in the town’s dictionary. Try another letter, or another gap."
+  }
+
+  if houses_with(plan, :same_word) is [house, ..] {
+    return "{plan.name_of(house)} would end the day unchanged. It needs a new word."
+  }
+
+  if houses_with(plan, :only_taking) is [house, ..] {
+    return "{spelled(word_so_far(plan, house))} has one letter too many. Who moves out?"
+  }
+
+  match houses_with(plan, :unplanned) {
+    [] => "Every house has a new word. Ring the bell!"
+    [house] => "{plan.name_of(house)} is left out. Send a letter there to bring it into a loop."
+    else => "That loop is closed. Start another among the houses that are left."
+  }
+}

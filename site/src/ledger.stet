@@ -1,0 +1,39 @@
+// The list of the plan's chains and loops.
+import ./convoys { Convoy, convoys_in, is_grand_loop }
+import ./plan { Plan }
+
+pub view Ledger(plan: Plan) {
+  <section class="ledger" aria-label="Chains and loops">
+    <h3>"{plan.vans.size} of {plan.words.size} vans booked"</h3>
+    if plan.vans.is_empty() {
+      <p class="muted">
+        "Every house sends one letter away and takes one in. By nightfall, each must spell a new word."
+      </p>
+    }
+    for index, convoy in convoys_in(plan) key index { <Entry plan={plan} convoy={convoy}/> }
+  </section>
+}
+
+view Entry(plan: Plan, convoy: Convoy) {
+  live kind = if is_grand_loop(plan) {
+    "Grand loop"
+  } else if convoy.is_loop {
+    "Loop"
+  } else {
+    "Chain"
+  }
+
+  <div class="convoy" class.closed={convoy.is_loop}>
+    <h4>"{@kind} of {convoy.van_count().with_noun("van", "vans")}"</h4>
+    <ol>
+      for house in convoy.houses {
+        <li class="tint-{house}">
+          <b>{plan.name_of(house)}</b>
+          if plan.van_from(house) is some(van) {
+            " {Char(plan.cargo(van))} {if van.to == convoy.houses[0] { "↺" } else { "→" }}"
+          }
+        </li>
+      }
+    </ol>
+  </div>
+}

@@ -1,0 +1,24 @@
+.masthead {
+  display: grid;
+  gap: 1rem;
+  padding: var(--gutter) var(--gutter) 1rem;
+  border-bottom: 1px solid var(--rule);
+}
+
+h1 { font-size: 2.2rem; line-height: 1.05 }
+h1 span { display: block; font-size: 0.72em; font-style: italic; font-weight: 400; color: var(--primary-text) }
+
+/* The town's name is on an enamel road sign. */
+hgroup {
+  display: grid;
+  gap: 0;
+  padding: 0.7rem 1rem;
+  border-radius: var(--radius);
+  outline: 2px solid #fdf7ea;
+  outline-offset: -6px;
+  background: #2c5a48;
+  text-align: center;
+}
+
+h2 { font-size: 1.25rem; color: #fff }
+hgroup p { margin: 0; font-size: 0.8rem; color: #d3e8dc }
