@@ -40,6 +40,7 @@ main {
 .masthead { grid-area: masthead }
 .ledger { grid-area: ledger }
 .desk { grid-area: desk }
+.toasts { --toasts-inset: 0.75rem 0.75rem auto auto }
 
 @media (prefers-reduced-motion: reduce) {
   * { animation: none !important; transition: none !important }

@@ -1,3 +1,4 @@
+import widgets/toasts
 import ./desk { Desk }
 import ./game
 import ./ledger { Ledger }
@@ -10,5 +11,6 @@ view Page() {
     <TownMap/>
     <Ledger plan={game.plan}/>
     <Desk/>
+    <toasts.ToastList/>
   </main>
 }

@@ -1,4 +1,5 @@
 // The letter that the player has picked up, and where they're thinking of putting it.
+import widgets/toasts
 import ./game
 import ./plan { Van }
 import ./rooms { Tenant }
@@ -37,6 +38,18 @@ pub fn aim_at(target: Aim?) { @aim = target }
 
 // Books a van if the letter is aimed at a gap, and otherwise just puts it back.
 pub fn let_go() {
-  if @proposed_van is some(van) { game.book(van) }
+  if @proposed_van is some(van) {
+    mention_displaced(van)
+    game.book(van)
+  }
+
   put_back()
+}
+
+// The van that's displaced may start far from where the player is looking.
+fn mention_displaced(van: Van) {
+  earlier = game.plan.van_to(van.to) else return
+  if earlier.from == van.from { return }
+  (letter, home) = (Char(game.plan.cargo(earlier)), game.plan.name_of(earlier.from))
+  toasts.show("A house takes in only one letter, so {letter} stays in {home}.")
 }

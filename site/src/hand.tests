@@ -47,6 +47,7 @@ test "a second leaver or a second newcomer sends the first one home" {
   expect windows(tab) == ["LADA", "PL", "SIN"]
   send(tab, "S, letter 1 of SIN", "LAD into SLAD")
   expect windows(tab) == ["SLAD", "PAL", "IN"]
+  expect tab.count(css(".toast")) == 1 and tab.has_text(css(".toast"), "so A stays in PAL.")
 }
 
 test "the signs tell a new word from the same one and from an unknown one" {

@@ -48,21 +48,24 @@ pub fn word_so_far(plan: Plan, house: Size) -> Word {
 
 // The gaps are among those who stay, since a second newcomer takes the place of the first.
 pub fn gaps_in(plan: Plan, house: Size) -> List<Gap> {
-  staying = rooms_in(plan, house).filter(room => room.tenant.home == house)
+  rooms = rooms_in(plan, house)
   var gaps = List<Gap>()
-  var left = -lot_width / 2.0
-  for room in staying {
-    gaps.push(Gap {
-      number: room.tenant.position,
-      x: room.x - room.width / 2.0,
-      left,
-      right: room.x,
-    })
-
-    left = room.x
+  var open = Gap {
+    number: 0,
+    x: rooms[0].x - rooms[0].width / 2.0,
+    left: -lot_width / 2.0,
+    right: 0.0,
   }
 
-  x = left + staying[0].width / 2.0
-  gaps.push(Gap { number: plan.words[house].size, x, left, right: lot_width / 2.0 })
+  for room in rooms {
+    if room.tenant.home == house {
+      gaps.push(Gap { ..open, number: room.tenant.position, right: room.x })
+      open = Gap { ..open, x: room.x + room.width / 2.0, left: room.x }
+    } else {
+      open.x = room.x
+    }
+  }
+
+  gaps.push(Gap { ..open, number: plan.words[house].size, right: lot_width / 2.0 })
   gaps
 }

@@ -23,3 +23,8 @@ test "the gaps cover the lot, and there's only one where the leaver was" {
   expect gaps.map(gap => (gap.number, gap.left, gap.right))
     == [(0, -120.0, -23.0), (2, -23.0, 23.0), (3, 23.0, 120.0)]
 }
+
+test "a gap that's taken is marked over the newcomer who would have to leave it" {
+  gaps = gaps_in(plan_of("CAT DOG", [van(0, 1, 1, 2)]), 1)
+  expect gaps.map(gap => gap.x) == [-80.0, -40.0, 20.0, 80.0]
+}

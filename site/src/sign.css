@@ -1,4 +1,4 @@
-.sign { --board: #fffdf7; --paint: #5b4a3e }
+.sign { --board: #fffdf7; --paint: #5b4a3e; pointer-events: none }
 .new_word { --board: #25713f; --paint: #fff }
 .same_word, .not_a_word { --board: #3d3340; --paint: #ffd9cf }
 
