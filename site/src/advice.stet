@@ -1,6 +1,7 @@
-// The sentence that tells the player what to do next.
+// The sentences that tell the player what to do next, and how the day went.
+import ./convoys { is_grand_loop }
 import ./dictionary { spelled }
-import ./nightfall { Outlook, outlook }
+import ./nightfall { Outlook, lights_up, outlook }
 import ./plan { Plan }
 import ./rooms { word_so_far }
 
@@ -28,4 +29,18 @@ pub fn next_step(plan: Plan) -> Text {
     [house] => "{plan.name_of(house)} is left out. Send a letter there to bring it into a loop."
     else => "That loop is closed. Start another among the houses that are left."
   }
+}
+
+pub fn evening_report(plan: Plan) -> Text {
+  dark = plan.houses().filter(house => not lights_up(plan, house))
+  if not dark.is_empty() {
+    words = dark.map(house => spelled(word_so_far(plan, house))).join(", ")
+    return "Lights are on in {plan.words.size - dark.size} of {plan.words.size} houses. Still dark: {words}."
+  }
+
+  if is_grand_loop(plan) {
+    return "Every light is on, and the vans drove one grand loop!"
+  }
+
+  "Every light is on! This town can also be moved in one grand loop."
 }

@@ -16,3 +16,9 @@ test "what follows a closed loop depends on how many houses are left" {
   expect next_step(plan_of("CAT HOT PIN", swap)).starts_with("PIN is left out.")
   expect next_step(plan_of("CAT HOT PIN DOG", swap)).starts_with("That loop is closed.")
 }
+
+test "a win by separate loops isn't called a grand loop" {
+  swaps = [van(0, 0, 2, 0), van(2, 0, 0, 0), van(1, 0, 3, 0), van(3, 0, 1, 0)]
+  report = evening_report(plan_of("CAT DOG HOT FIN", swaps))
+  expect report == "Every light is on! This town can also be moved in one grand loop."
+}

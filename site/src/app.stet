@@ -1,4 +1,5 @@
 import widgets/toasts
+import ./day
 import ./desk { Desk }
 import ./game
 import ./ledger { Ledger }
@@ -6,7 +7,7 @@ import ./masthead { Masthead }
 import ./town_map { TownMap }
 
 view Page() {
-  <main class="light">
+  <main class={day.hour.name} class.light={day.hour != :night} class.dark={day.hour == :night}>
     <Masthead/>
     <TownMap/>
     <Ledger plan={game.plan}/>

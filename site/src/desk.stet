@@ -1,29 +1,42 @@
 // What to do next, and the buttons to do it with.
 import icons { Icon }
-import ./advice { next_step }
+import ./advice { evening_report, next_step }
+import ./day
 import ./game
 import ./hand
 
-live message = match hand.held {
-  some(tenant) => "Where will {Char(tenant.letter(game.plan))} live? Pick a gap in another house."
-  none => next_step(game.plan)
+live message = match (day.hour, hand.held) {
+  (:morning, none) => next_step(game.plan)
+  (:morning, some(tenant)) =>
+    "Where will {Char(tenant.letter(game.plan))} live? Pick a gap in another house."
+  (:moving, _) => "The leases are up, and the vans are on their way…"
+  (:night, _) => evening_report(game.plan)
 }
 
 pub view Desk() {
-  <section class="desk" aria-label="Controls">
+  <section class="desk" aria-label="Controls" tabindex="-1">
     <p class="advice" role="status">{@message}</p>
-    <PlanningButtons/>
+    if day.hour == :night { <EveningButtons/> } else { <PlanningButtons/> }
   </section>
 }
 
 view PlanningButtons() {
   // A letter that's still in the hand would hide what these buttons did.
-  <div class="tools" on.click={hand.put_back()}>
+  <fieldset class="tools" disabled={day.hour != :morning} on.click={hand.put_back()}>
     <button disabled={not game.history.can_undo()} on.click={game.step_back()}>
       <Icon name={icons.undo_2}/>"Undo"
     </button>
     <button disabled={game.plan.vans.is_empty()} on.click={game.clear()}>
       <Icon name={icons.eraser}/>"Clear"
     </button>
-  </div>
+  </fieldset>
+  <button class="brass" disabled={not day.can_ring} on.click={day.ring_bell()}>
+    <Icon name={icons.bell_ring}/>"Ring the bell"
+  </button>
+}
+
+view EveningButtons() {
+  <button class.brass={not day.is_won} autofocus on.click={day.return_to_morning()}>
+    <Icon name={icons.sunrise}/>"Back to morning"
+  </button>
 }

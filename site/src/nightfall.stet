@@ -43,8 +43,6 @@ pub fn lights_up(plan: Plan, house: Int) -> Bool {
   outlook(plan, house) == :new_word
 }
 
-pub fn count_lit(plan: Plan) -> Int { plan.houses().count(house => lights_up(plan, house)) }
-
 // Every house sends a letter and takes one in, so the bell may ring.
 pub fn is_complete(plan: Plan) -> Bool {
   claim result == every house in 0..plan.words.size {

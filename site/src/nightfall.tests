@@ -10,7 +10,7 @@ fn evening_words(plan: Plan) -> List<Word> {
 test "a loop that makes three new words wins" {
   plan = plan_of("CAT DOG PIN", [van(0, 0, 1, 0), van(1, 0, 2, 0), van(2, 0, 0, 0)])
   expect evening_words(plan).map(word => spelled(word)) == ["PAT", "COG", "DIN"]
-  expect wins(plan) and count_lit(plan) == 3
+  expect wins(plan)
 }
 
 test "two separate swaps win too" {
@@ -27,7 +27,7 @@ test "a chain that isn't closed leaves its ends waiting" {
 test "a house stays dark if it gets its own word back, or spells nothing" {
   plan = plan_of("CAT COG PIN", [van(1, 0, 0, 0), van(0, 0, 2, 0), van(2, 0, 1, 3)])
   expect outlooks(plan) == [:same_word, :not_a_word, :not_a_word]
-  expect is_complete(plan) and count_lit(plan) == 0
+  expect is_complete(plan) and not plan.houses().any(house => lights_up(plan, house))
 }
 
 test "a house may take in the twin of its leaver, if that makes a different word" {

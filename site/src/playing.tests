@@ -1,5 +1,5 @@
 // Steps and questions for the page's tests. The first town is LAD, PAL and SIN.
-import test_tabs { BrowserTab, css }
+import test_tabs { BrowserTab, css, wait }
 
 pub fn send(tab: BrowserTab, letter: Str, destination: Str) {
   tab.click(letter)
@@ -24,3 +24,19 @@ pub fn signs(tab: BrowserTab) -> List<Text> {
 pub fn is_holding(tab: BrowserTab) -> Bool { tab.count(css(".gap")) > 0 }
 
 pub fn advice(tab: BrowserTab) -> Text { tab.texts(css(".advice")).join("") }
+
+// This makes SAD, ALL and PIN.
+pub fn plan_a_win(tab: BrowserTab) {
+  send(tab, "P, letter 1 of PAL", "SIN into SPIN")
+  send(tab, "S, letter 1 of SIN", "LAD into SLAD")
+  tab.click("L, letter 1 of LAD")
+
+  // The gaps on both sides of PAL's own L make ALL, so they have the same label.
+  tab.click(css(".house.tint-1 .gap:nth-child(3 of .gap)"))
+}
+
+pub fn ring_and_wait(tab: BrowserTab) {
+  tab.set_frame_rate(4)
+  tab.click("Ring the bell")
+  wait(5s)
+}

@@ -31,5 +31,13 @@
 .clock { fill: #fffaf0; stroke: #55463f; stroke-width: 2.5 }
 .clock-hand { stroke: #55463f; stroke-width: 2.2 }
 
+:global(.moving) .bell { animation: swing 700ms ease-in-out 3 }
+:global(.moving) :is(.sky, .sun, .hour, .cloud) { transition: all 4200ms ease-in }
+:global(main:not(.morning)) .sky { fill: #4a4fa6 }
+:global(main:not(.morning)) .sun { translate: 90px 80px }
+:global(main:not(.morning)) .hour { rotate: 330deg }
+:global(main:not(.morning)) .cloud { opacity: 0.2 }
+
+@keyframes swing { 25% { rotate: 28deg } 75% { rotate: -28deg } }
 @keyframes drift { to { translate: 90px 0 } }
 @keyframes paddle { from { translate: -16px 0 } to { translate: 18px 4px } }

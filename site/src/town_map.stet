@@ -1,8 +1,11 @@
 // The map, which is drawn in layers from the ground up.
 import ./building { Building, Shingles }
+import ./day
 import ./game
 import ./hand
+import ./night { Darkness, Fireworks, Lamplight }
 import ./nightfall { outlook }
+import ./plan { Plan }
 import ./routes { routes_for }
 import ./scenery { Scenery }
 import ./screen
@@ -26,16 +29,33 @@ pub view TownMap() {
       for house in @plan.houses() {
         <AtHouse house={house}><Building plan={@plan} house={house}/></AtHouse>
       }
+      <Darkness bounds={@bounds}/>
       for route in @routes key route.van.from { <RouteLine route={route}/> }
-      for house in @plan.houses() {
-        <AtHouse house={house} class="house" role="group" aria-label={@plan.name_of(house)}>
-          <Windows plan={@plan} house={house}/>
-          <Sign outlook={outlook(@plan, house)}/>
-        </AtHouse>
-      }
+      if day.is_won { <Fireworks bounds={@bounds}/> }
+      for house in @plan.houses() { <Household plan={@plan} house={house}/> }
       for route in @routes key route.van.from { <MovingVan route={route}/> }
     </svg>
   </div>
+}
+
+// This is the part of a house that can still be seen after dark.
+view Household(plan: Plan, house: Size) {
+  live is_lit = day.lit_houses.has(house)
+  live is_dark = day.hour == :night and not @is_lit
+
+  <AtHouse
+    house={house}
+    class="house"
+    class.lit={@is_lit}
+    class.unlit={@is_dark}
+    role="group"
+    aria-label={plan.name_of(house)}
+    style.--light-delay="{house * day.milliseconds_between_lights}ms"
+  >
+    if @is_lit { <Lamplight/> }
+    <Windows plan={plan} house={house}/>
+    if day.hour == :morning or @is_dark { <Sign outlook={outlook(plan, house)}/> }
+  </AtHouse>
 }
 
 // Draws its children in a house's lot, and in that house's color.

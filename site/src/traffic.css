@@ -10,12 +10,19 @@
   animation: flow 900ms linear infinite;
 }
 
+/* After dark, the routes become strings of lights. */
+:global(.night) .casing { stroke: var(--tint); stroke-opacity: 0.25; stroke-width: 13 }
+:global(.night) .current { stroke: #ffe9a0; stroke-width: 3.4 }
+
 .van[aria-disabled="true"] { pointer-events: none }
 .wheels { stroke: #2b2530; stroke-width: 5 }
 .cab { fill: #fffdf7; stroke: var(--tint); stroke-width: 1.6 }
 .windshield { fill: #4d6b82 }
 .box { fill: var(--tint); stroke: #fffdf7; stroke-width: 1.6 }
 .cargo { fill: #fff; font: 700 22px var(--font-heading) }
+.headlights { fill: #ffe9a070; animation: switch-on 1s 2s backwards }
+:global(.night) .van { filter: brightness(0.62) }
+:global(.night) .cargo { visibility: hidden }
 
 .cancel { fill: var(--ink); stroke: #fff; stroke-width: 1.8; opacity: 0 }
 .van[tabindex="0"]:is(:hover, :focus-visible) .cancel { opacity: 1 }
@@ -26,3 +33,4 @@
 }
 
 @keyframes flow { to { stroke-dashoffset: -16 } }
+@keyframes switch-on { from { opacity: 0 } }

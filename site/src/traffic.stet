@@ -1,5 +1,6 @@
 // The vans on the map, and the lines of their routes.
 import ./curves { pose_along, svg_path }
+import ./day
 import ./game
 import ./hand
 import ./map_button { MapButton }
@@ -23,7 +24,7 @@ pub view RouteLine(route: Route) {
 // The van is seen from above. Its body turns with the road, and its letter stays upright.
 pub view MovingVan(route: Route) {
   live van = route.van
-  live pose = pose_along(route.points, 0.0)
+  live pose = pose_along(route.points, day.share_driven)
 
   fn cancel() {
     letter_id: HtmlName = "letter-{@van.from}-{@van.leaver}"
@@ -33,12 +34,15 @@ pub view MovingVan(route: Route) {
 
   <MapButton
     label="Cancel the van from {game.plan.name_of(@van.from)} to {game.plan.name_of(@van.to)}"
-    is_enabled={hand.held is none}
+    is_enabled={day.hour == :morning and hand.held is none}
     class="van tint-{@van.from}"
     transform={@pose.point.translation()}
     on.press={cancel()}
   >
     <g transform="rotate({@pose.heading.to_fixed(1)})">
+      if day.hour == :moving {
+        <path class="headlights" d="M 26 -9 l 44 -11 q 10 20 0 40 l -44 -11 z"/>
+      }
       <path class="wheels" d="M -19 -15 h 7 M -19 15 h 7 M 14 -13 h 6 M 14 13 h 6"/>
       <rect class="cab" x="4" y="-12.5" width="24" height="25" rx="7"/>
       <path class="windshield" d="M 17 -9 l 5 -1 q 3 10 0 20 l -5 -1 z"/>

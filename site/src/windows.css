@@ -13,6 +13,17 @@
 .newcomer .letter, [aria-pressed="true"] .letter { fill: #fff }
 [aria-pressed="true"] .tile { translate: 0 -7px; rotate: -6deg; scale: 1.08 }
 
+/* A newcomer's window is empty while its van is on the road. */
+:global(.moving) .newcomer .letter { visibility: hidden }
+:global(.moving) .newcomer .pane { fill: #2a2f52 }
+
+:global(.unlit) .room .pane { fill: #2a2f52 }
+:global(.unlit) .room .letter { fill: #a9b0d6 }
+:global(.lit) .room .pane { fill: #ffe28f; animation: light-window 400ms var(--light-delay) backwards }
+:global(.lit) .room .letter { fill: #4a2a10 }
+
+@keyframes light-window { from { fill: #2a2f52 } }
+
 .reach { fill: transparent }
 .marker { pointer-events: none }
 .marker.passed-over { opacity: 0 }

@@ -1,4 +1,5 @@
 // The letters at a house's windows, and the gaps between them.
+import ./day
 import ./dictionary { Letter, spelled }
 import ./game
 import ./hand { Aim }
@@ -25,7 +26,7 @@ view Occupant(house: Size, room: Room) {
 
   <MapButton
     label="{Char(@letter)}, letter {@tenant.position + 1} of {game.plan.name_of(@tenant.home)}"
-    is_enabled={not hand.can_go_to(house)}
+    is_enabled={day.hour == :morning and not hand.can_go_to(house)}
     id="letter-{@tenant.home}-{@tenant.position}"
     class="room tint-{@tenant.home}"
     class.newcomer={@tenant.home != house}

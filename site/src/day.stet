@@ -1,0 +1,51 @@
+// The time of day. The player plans in the morning, and the bell sends the vans off until
+// nightfall.
+import ./game
+import ./hand
+import ./nightfall { is_complete, lights_up, wins }
+
+pub type Hour = morning | moving | night
+
+// The sunset in night.css and scenery.css takes this long too.
+const drive_milliseconds = 4200.0
+pub const milliseconds_between_lights = 150
+
+pub var hour = Hour.morning
+
+// How much of its route every van has driven, from 0 to 1.
+pub var share_driven = 0.0
+
+pub live can_ring = @hour == :morning and is_complete(game.plan)
+pub live is_won = @hour == :night and wins(game.plan)
+
+pub live lit_houses =
+  game.plan.houses().filter(house => @hour == :night and lights_up(game.plan, house))
+
+pub action ring_bell() {
+  skip if running
+
+  if not @can_ring { return }
+  hand.put_back()
+  @hour = :moving
+  if not Window.matches_media("(prefers-reduced-motion: reduce)") { await drive() }
+  @share_driven = 1.0
+  @hour = :night
+}
+
+fn drive() {
+  start = await Window.next_frame()
+  loop {
+    time = (await Window.next_frame() - start) / drive_milliseconds
+    if time >= 1.0 { return }
+
+    // This curve has the vans pull away and stop gently.
+    @share_driven = time * time * (3.0 - 2.0 * time)
+  }
+}
+
+pub fn return_to_morning() {
+  ring_bell.stop()
+  hand.put_back()
+  @hour = :morning
+  @share_driven = 0.0
+}
