@@ -30,6 +30,7 @@ pub action ring_bell() {
   if not Window.matches_media("(prefers-reduced-motion: reduce)") { await drive() }
   @share_driven = 1.0
   @hour = :night
+  game.record_award()
 }
 
 fn drive() {
@@ -48,4 +49,11 @@ pub fn return_to_morning() {
   hand.put_back()
   @hour = :morning
   @share_driven = 0.0
+}
+
+// Another tab can change the plan after the bell has rung here.
+task start_over_with_new_plan {
+  restart on game.plan
+
+  if @hour != :morning { return_to_morning() }
 }

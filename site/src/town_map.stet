@@ -18,7 +18,7 @@ pub view TownMap() {
   live plan = hand.preview
   live routes = routes_for(@plan.vans, screen.layout)
 
-  <div class="map" on.click={hand.put_back()}>
+  <div class="map" role="presentation" on.click={hand.put_back()}>
     <svg
       viewBox="{@bounds.left} {@bounds.top} {@bounds.width} {@bounds.height}"
       role="group"

@@ -1,0 +1,34 @@
+// What the browser remembers about each town.
+import json { Json }
+import ./convoys { is_grand_loop }
+import ./nightfall { wins }
+import ./places { Place }
+import ./plan { Plan, Van }
+
+// These go from worst to best.
+pub type Award = nothing | lights_on | grand_loop
+Award is Json
+
+pub data Entry is Json { vans: List<Van> = [], award: Award = :nothing }
+
+// Places are saved by their codes.
+pub data Journal is Json { entries: Map<Text, Entry> = Map(), last_visited: Text = "" }
+
+pub fn award_for(plan: Plan) -> Award {
+  claim (result != :nothing) == wins(plan)
+
+  if not wins(plan) { :nothing } else if is_grand_loop(plan) { :grand_loop } else { :lights_on }
+}
+
+pub fn Entry.grant(edit self, award: Award) {
+  // Playing a town again never takes an award away.
+  claim Int(@award) == max(Int(old @award), Int(award))
+
+  if Int(award) > Int(@award) { @award = award }
+}
+
+pub fn Journal.entry(self, place: Place) -> Entry { @entries.get(place.code()) else Entry {} }
+
+pub fn Journal.update(edit self, place: Place, change: fn(edit Entry)) {
+  change(edit @entries.get_or_insert(place.code(), Entry {}))
+}
