@@ -41,6 +41,8 @@ main {
 .ledger { grid-area: ledger }
 .desk { grid-area: desk }
 .toasts { --toasts-inset: 0.75rem 0.75rem auto auto }
+dialog { background: var(--paper) }
+dialog h2 { font: 700 1.5rem var(--font-heading) }
 
 @media (prefers-reduced-motion: reduce) {
   * { animation: none !important; transition: none !important }

@@ -5,7 +5,6 @@ import ./game
 import ./ledger { Ledger }
 import ./masthead { Masthead }
 import ./town_map { TownMap }
-import ./travel
 
 view Page() {
   <main class={day.hour.name} class.light={day.hour != :night} class.dark={day.hour == :night}>

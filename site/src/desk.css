@@ -11,9 +11,9 @@
 .tools { display: flex; gap: 0.4rem; margin: 0; padding: 0; border: 0 }
 .tools button { flex: 1; padding-inline: 0.5rem }
 
-button { background: color-mix(in oklab, var(--rule) 60%, var(--paper)) }
-button:enabled:hover { background: var(--rule) }
+button, .button { background: color-mix(in oklab, var(--rule) 60%, var(--paper)) }
+button:enabled:hover, .button:hover { background: var(--rule) }
 
 .brass { min-height: 3.1rem; font: 700 1.1rem var(--font-heading) }
-.brass:enabled { background: var(--brass); color: var(--ink); box-shadow: 0 3px 0 #b9861a }
-.brass:enabled:hover { background: #ffd262 }
+.brass:not(:disabled) { background: var(--brass); color: var(--ink); box-shadow: 0 3px 0 #b9861a }
+.brass:not(:disabled):hover { background: #ffd262 }

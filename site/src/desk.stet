@@ -4,6 +4,7 @@ import ./advice { evening_report, next_step }
 import ./day
 import ./game
 import ./hand
+import ./travel { link_to }
 
 live message = match (day.hour, hand.held) {
   (:morning, none) => next_step(game.plan)
@@ -36,7 +37,30 @@ view PlanningButtons() {
 }
 
 view EveningButtons() {
-  <button class.brass={not day.is_won} autofocus on.click={day.return_to_morning()}>
+  if day.is_won { <NextTowns/> }
+  <button
+    class.brass={not day.is_won}
+    autofocus={not day.is_won}
+    on.click={day.return_to_morning()}
+  >
     <Icon name={icons.sunrise}/>"Back to morning"
   </button>
+}
+
+view NextTowns() {
+  live similar = game.saved.first_unlit(game.place.scale)
+  live larger = if game.place.scale.larger() is some(scale) {
+    game.saved.first_unlit(scale)
+  } else {
+    none
+  }
+
+  if @larger is some(place) {
+    <a class="button brass" href={link_to(place)}>"On to a {place.scale.name}"</a>
+  }
+  if @similar is some(place) {
+    <a class="button" class.brass={@larger is none} href={link_to(place)}>
+      "Another {place.scale.name}"
+    </a>
+  }
 }

@@ -2,7 +2,7 @@
 import json { Json }
 import ./convoys { is_grand_loop }
 import ./nightfall { wins }
-import ./places { Place }
+import ./places { Place, Scale }
 import ./plan { Plan, Van }
 
 // These go from worst to best.
@@ -31,4 +31,10 @@ pub fn Journal.entry(self, place: Place) -> Entry { @entries.get(place.code()) e
 
 pub fn Journal.update(edit self, place: Place, change: fn(edit Entry)) {
   change(edit @entries.get_or_insert(place.code(), Entry {}))
+}
+
+pub fn Journal.is_lit(self, place: Place) -> Bool { @entry(place).award != :nothing }
+
+pub fn Journal.first_unlit(self, scale: Scale) -> Place? {
+  scale.places().first_where(place => not @is_lit(place))
 }

@@ -22,3 +22,6 @@ hgroup {
 
 h2 { font-size: 1.25rem; color: #fff }
 hgroup p { margin: 0; font-size: 0.8rem; color: #d3e8dc }
+
+nav { display: flex; margin: -0.5rem 0 }
+nav button { flex: auto; padding-inline: 0.4rem }

@@ -1,12 +1,20 @@
-// The game's title, and the name of the town.
+// The game's title, the name of the town, and the menu.
+import icons { Icon }
+import ./atlas { Atlas }
 import ./game
 
 pub view Masthead() {
+  var shows_atlas = false
+
   <header class="masthead">
     <h1>"Moving Day " <span>"for Letters"</span></h1>
     <hgroup>
       <h2>{game.place.name()}</h2>
       <p>"{game.place.scale.title} no. {game.place.number}"</p>
     </hgroup>
+    <nav aria-label="Menu">
+      <button class="ghost" on.click={@shows_atlas = true}><Icon name={icons.map}/>"Towns"</button>
+    </nav>
   </header>
+  if @shows_atlas { <Atlas on.close={@shows_atlas = false}/> }
 }

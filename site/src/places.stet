@@ -24,6 +24,8 @@ pub fn Scale.places(self) -> List<Place> {
   List.filled_by(places_per_scale, index => Place { scale: self, number: index + 1 })
 }
 
+pub fn Scale.larger(self) -> Scale? { Scale.all.get(Int(self) + 1) }
+
 pub fn Place.seed(self) -> Int { Int(@scale) * 1000 + @number }
 
 pub fn Place.name(self) -> Text {

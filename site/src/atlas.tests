@@ -1,0 +1,53 @@
+import test_tabs { css, open_tab, wait }
+import ./playing { is_holding, plan_a_win, ring_and_wait, send, windows }
+
+with test_tabs
+
+test "a win leads on to a fresh town, and stays in the atlas" {
+  tab = open_tab("/")
+  plan_a_win(tab)
+  ring_and_wait(tab)
+  (link, address) =
+    each(("On to a village", "/?town=village-1"), ("Another hamlet", "/?town=hamlet-2"))
+  tab.click(link)
+  expect tab.address() == address and tab.count(css(".van")) == 0 and tab.is_disabled("Undo")
+
+  tab.reload()
+  tab.click("Towns")
+  tab.click("Hamlet")
+  expect tab.texts(css(".tally")) == ["3 houses each. You’ve lit 1 of 60."]
+  expect tab.is_visible("1, Vowel End, grand loop") and tab.is_visible("2, Serif Green, not begun")
+  tab.click("City")
+  expect tab.texts(css(".tally")) == ["11 houses each. You’ve lit 0 of 60."]
+}
+
+test "a night with a dark house earns nothing" {
+  tab = open_tab("/")
+  plan_a_win(tab)
+  send(tab, "P, letter 1 of PAL", "SIN into INP")
+  ring_and_wait(tab)
+  expect not tab.is_visible("On to a village")
+  tab.click("Towns")
+  expect tab.is_visible("1, Vowel End, begun")
+}
+
+test "leaving while the vans drive doesn't bring night to the next town" {
+  tab = open_tab("/")
+  plan_a_win(tab)
+  tab.click("Ring the bell")
+  tab.click("Towns")
+  tab.click("2, Serif Green, not begun")
+  wait(5s)
+  expect windows(tab) == ["MIX", "RUB", "FAT"] and tab.count(css("main.morning")) == 1
+}
+
+test "going back to a smaller town leaves the held letter behind" {
+  tab = open_tab("/")
+  send(tab, "P, letter 1 of PAL", "SIN into SPIN")
+  tab.click("Towns")
+  tab.click("City")
+  tab.click("1, Cipherchester, not begun")
+  tab.click("E, letter 5 of PROVE")
+  tab.back()
+  expect windows(tab) == ["LAD", "AL", "SPIN"] and not is_holding(tab)
+}
