@@ -30,6 +30,9 @@ view PlanningButtons() {
     <button disabled={game.plan.vans.is_empty()} on.click={game.clear()}>
       <Icon name={icons.eraser}/>"Clear"
     </button>
+    <button disabled={game.next_hint is none} on.click={game.give_hint()}>
+      <Icon name={icons.lightbulb}/>"Hint"
+    </button>
   </fieldset>
   <button class="brass" disabled={not day.can_ring} on.click={day.ring_bell()}>
     <Icon name={icons.bell_ring}/>"Ring the bell"

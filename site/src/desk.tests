@@ -44,3 +44,17 @@ test "putting a newcomer back where it was isn't a step to undo" {
   tab.click("Undo")
   expect windows(tab) == ["LAD", "PAL", "SIN"] and tab.is_disabled("Undo")
 }
+
+test "hints begin where the player is stuck, and end with the whole move" {
+  tab = open_tab("/")
+  send(tab, "D, letter 3 of LAD", "SIN into DSIN")
+  tab.click("Hint")
+  expect tab.has_text(css(".toast"), "In one plan that works, SIN becomes PIN.")
+  tab.reload()
+  expect tab.texts(css(".dream")) == ["PIN"] and tab.texts(css(".tint-2 .dream")) == ["PIN"]
+
+  tab.click("Hint")
+  tab.click("Hint")
+  expect tab.texts(css(".dream")) == ["SAD", "ALL", "PIN"] and tab.is_disabled("Hint")
+  expect windows(tab) == ["LA", "PAL", "DSIN"]
+}

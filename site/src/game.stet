@@ -2,6 +2,8 @@
 import router
 import storage
 import extra/undo
+import widgets/toasts
+import ./hints { dream, next_dreamer }
 import ./journal { Journal, award_for }
 import ./places { Place, first_place }
 import ./plan { Plan, Van }
@@ -19,6 +21,9 @@ pub live town = Town(@place)
 
 // Saved vans are booked like any others, so a damaged save can't break the rules.
 pub live plan = Plan(@town.solution.words).with_vans(@vans)
+
+pub live dreamers = @saved.entry(@place).dreamers
+pub live next_hint = next_dreamer(@town, @plan, @dreamers)
 
 pub fn linked_place() -> Place? { Place.from_code(try router.query("town")) }
 
@@ -43,6 +48,12 @@ pub fn clear() { change_to([]) }
 
 pub fn step_back() {
   if @history.undo(edit @vans) { save_vans() }
+}
+
+pub fn give_hint() {
+  (here, some(house)) = (@place, @next_hint) else return
+  @slot.change(it => it.update(here, entry => entry.dreamers.push(house)))
+  toasts.show("In one plan that works, {@plan.name_of(house)} becomes {dream(@town, house)}.")
 }
 
 pub fn record_award() {

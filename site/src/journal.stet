@@ -9,7 +9,8 @@ import ./plan { Plan, Van }
 pub type Award = nothing | lights_on | grand_loop
 Award is Json
 
-pub data Entry is Json { vans: List<Van> = [], award: Award = :nothing }
+// The dreamers are the houses that hints have been given for.
+pub data Entry is Json { vans: List<Van> = [], dreamers: List<Size> = [], award: Award = :nothing }
 
 // Places are saved by their codes.
 pub data Journal is Json { entries: Map<Text, Entry> = Map(), last_visited: Text = "" }

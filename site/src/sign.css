@@ -4,3 +4,7 @@
 
 rect { fill: var(--board); stroke: #33261f55 }
 text { fill: var(--paint); font-size: 14.5px; font-weight: 700 }
+
+.dream { pointer-events: none }
+.dream :is(ellipse, circle) { fill: #fff; stroke: var(--tint); stroke-width: 1.6 }
+.dream text { fill: var(--ink); font: italic 700 17px var(--font-heading) }

@@ -1,4 +1,4 @@
-// The sign on a house's door, which says how its move is going.
+// The sign on a house's door, which says how its move is going, and the dream over its roof.
 import ./nightfall { Outlook }
 
 table sign_text(outlook: Outlook) -> Str? {
@@ -17,5 +17,14 @@ pub view Sign(outlook: Outlook) {
   <g class="sign {outlook.name}" transform="translate(0 127)">
     <rect x={-width / 2.0} y="-11" width={width} height="21" rx="10.5"/>
     <text y="4.5">{text}</text>
+  </g>
+}
+
+pub view Dream(word: Str) {
+  <g class="dream" role="img" aria-label="Dreams of {word}" transform="translate(-76 10)">
+    <ellipse rx="44" ry="17"/>
+    <circle cx="8" cy="24" r="5"/>
+    <circle cx="16" cy="34" r="3"/>
+    <text y="6">{word}</text>
   </g>
 }

@@ -3,13 +3,14 @@ import ./building { Building, Shingles }
 import ./day
 import ./game
 import ./hand
+import ./hints { dream }
 import ./night { Darkness, Fireworks, Lamplight }
 import ./nightfall { outlook }
 import ./plan { Plan }
 import ./routes { routes_for }
 import ./scenery { Scenery }
 import ./screen
-import ./sign { Sign }
+import ./sign { Dream, Sign }
 import ./traffic { MovingVan, RouteLine }
 import ./windows { Windows }
 
@@ -55,6 +56,7 @@ view Household(plan: Plan, house: Size) {
     if @is_lit { <Lamplight/> }
     <Windows plan={plan} house={house}/>
     if day.hour == :morning or @is_dark { <Sign outlook={outlook(plan, house)}/> }
+    if day.hour == :morning and game.dreamers.has(house) { <Dream word={dream(game.town, house)}/> }
   </AtHouse>
 }
 
