@@ -59,6 +59,14 @@ pub fn Streets.bounds(self) -> Area {
   }
 }
 
+pub fn Streets.house_at(self, point: Point) -> Size? {
+  @houses.find_where(lot => lot.contains(point))
+}
+
+pub fn Lot.contains(self, point: Point) -> Bool {
+  (point.x - @origin().x).abs() < lot_width / 2.0 and 0.0 < point.y - @origin().y < lot_height
+}
+
 // Things in a lot are drawn from the middle of its top edge.
 pub fn Lot.origin(self) -> Point {
   Point {

@@ -1,5 +1,6 @@
 // The map, which is drawn in layers from the ground up.
 import ./building { Building, Shingles }
+import ./carrying
 import ./day
 import ./game
 import ./hand
@@ -12,29 +13,40 @@ import ./scenery { Scenery }
 import ./screen
 import ./sign { Dream, Sign }
 import ./traffic { MovingVan, RouteLine }
-import ./windows { Windows }
+import ./windows { CarriedLetter, Windows }
 
 pub view TownMap() {
   live bounds = screen.layout.bounds()
   live plan = hand.preview
   live routes = routes_for(@plan.vans, screen.layout)
 
-  <div class="map" role="presentation" on.click={hand.put_back()}>
+  <div class="map" on.touchmove={if carrying.drag.is_pressed { event.prevent_default() }}>
     <svg
       viewBox="{@bounds.left} {@bounds.top} {@bounds.width} {@bounds.height}"
       role="group"
       aria-label="Map of {game.place.name()}"
     >
+      <rect
+        id="map-bounds"
+        fill="none"
+        x={@bounds.left}
+        y={@bounds.top}
+        width={@bounds.width}
+        height={@bounds.height}
+      />
       <Shingles/>
-      <Scenery layout={screen.layout}/>
-      for house in @plan.houses() {
-        <AtHouse house={house}><Building plan={@plan} house={house}/></AtHouse>
-      }
+      <g role="presentation" on.click={hand.put_back()}>
+        <Scenery layout={screen.layout}/>
+        for house in @plan.houses() {
+          <AtHouse house={house}><Building plan={@plan} house={house}/></AtHouse>
+        }
+      </g>
       <Darkness bounds={@bounds}/>
       for route in @routes key route.van.from { <RouteLine route={route}/> }
       if day.is_won { <Fireworks bounds={@bounds}/> }
       for house in @plan.houses() { <Household plan={@plan} house={house}/> }
       for route in @routes key route.van.from { <MovingVan route={route}/> }
+      <CarriedLetter/>
     </svg>
   </div>
 }

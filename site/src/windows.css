@@ -3,15 +3,22 @@
 .letter { fill: var(--ink); font: 700 29px var(--font-heading) }
 
 .room, .tile { transition: translate 160ms, scale 160ms, rotate 160ms }
+.room[tabindex="0"] { touch-action: none }
 .room:focus-visible .pane { stroke: var(--ink); stroke-width: 5 }
 
 @media (hover: hover) {
   .room[tabindex="0"]:hover .tile { scale: 1.08 }
 }
 
-.newcomer .pane, [aria-pressed="true"] .pane { fill: var(--tint) }
-.newcomer .letter, [aria-pressed="true"] .letter { fill: #fff }
+:is(.newcomer, .carried, [aria-pressed="true"]) .pane { fill: var(--tint) }
+:is(.newcomer, .carried, [aria-pressed="true"]) .letter { fill: #fff }
 [aria-pressed="true"] .tile { translate: 0 -7px; rotate: -6deg; scale: 1.08 }
+
+.carried { pointer-events: none }
+.carried .tile { rotate: -8deg; filter: drop-shadow(0 6px 4px #0005) }
+
+/* Over a house, the letter shrinks so that the word it would make can be read. */
+.carried.aimed .tile { scale: 0.4 }
 
 /* A newcomer's window is empty while its van is on the road. */
 :global(.moving) .newcomer .letter { visibility: hidden }

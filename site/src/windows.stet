@@ -1,4 +1,5 @@
 // The letters at a house's windows, and the gaps between them.
+import ./carrying
 import ./day
 import ./dictionary { Letter, spelled }
 import ./game
@@ -23,16 +24,18 @@ pub view Windows(plan: Plan, house: Size) {
 view Occupant(house: Size, room: Room) {
   live tenant = room.tenant
   live letter = @tenant.letter(game.plan)
+  live can_move = day.hour == :morning and not hand.can_go_to(house)
 
   <MapButton
     label="{Char(@letter)}, letter {@tenant.position + 1} of {game.plan.name_of(@tenant.home)}"
-    is_enabled={day.hour == :morning and not hand.can_go_to(house)}
+    is_enabled={@can_move}
     id="letter-{@tenant.home}-{@tenant.position}"
     class="room tint-{@tenant.home}"
     class.newcomer={@tenant.home != house}
     aria-pressed={hand.held == @tenant}
     style.translate="{room.x}px {window_y}px"
     style.scale={room.width / widest_room}
+    on.pointerdown={if @can_move { carrying.drag.begin(@tenant, event.handle, on_handle: true) }}
     on.press={hand.toggle(@tenant)}
   >
     <Tile letter={@letter}/>
@@ -70,7 +73,20 @@ view Vacancy(house: Size, gap: Gap, newcomer: Tenant) {
   </MapButton>
 }
 
-pub view Tile(letter: Letter) {
+pub view CarriedLetter() {
+  (some(tenant), some(point)) = (hand.held, carrying.position) else return
+
+  <g
+    class="carried tint-{tenant.home}"
+    class.aimed={hand.aim is not none}
+    transform={point.translation()}
+    aria-hidden="true"
+  >
+    <Tile letter={tenant.letter(game.plan)}/>
+  </g>
+}
+
+view Tile(letter: Letter) {
   <g class="tile">
     <rect class="sill" x="-20" y="-18" width="40" height="44" rx="7"/>
     <rect class="pane" x="-20" y="-22" width="40" height="44" rx="7"/>

@@ -1,0 +1,68 @@
+import test_tabs { BrowserTab, css, open_tab, wait }
+import ./playing { is_holding, windows }
+
+with test_tabs
+
+fn map() -> Text { css(".map svg") }
+
+// This takes the P of PAL to the gap between the S and the I of SIN, and holds it there.
+fn start_dragging() -> BrowserTab {
+  tab = open_tab("/")
+  tab.point_at(map(), 650.0, 86.0)
+  tab.pointer_down()
+  tab.point_at(map(), 560.0, 200.0)
+  tab.point_at(map(), 390.0, 300.0)
+  expect windows(tab) == ["LAD", "AL", "SPIN"] and tab.texts(css(".carried")) == ["P"]
+  tab
+}
+
+test "a letter settles where it's dropped, and can be dragged on from there" {
+  tab = start_dragging()
+  tab.pointer_up()
+  expect windows(tab) == ["LAD", "AL", "SPIN"] and not is_holding(tab)
+
+  tab.pointer_down()
+  tab.point_at(map(), 270.0, 200.0)
+  tab.point_at(map(), 220.0, 60.0)
+  tab.pointer_up()
+  expect windows(tab) == ["LADP", "AL", "SIN"] and tab.count(css(".carried")) == 0
+}
+
+test "a letter that's dropped on its own house stays in the hand, as after a click" {
+  tab = start_dragging()
+  tab.point_at(map(), 696.0, 86.0)
+  tab.pointer_up()
+  expect windows(tab) == ["LAD", "PAL", "SIN"] and is_holding(tab) and tab.is_disabled("Undo")
+}
+
+test "a letter that's dropped on the road goes home" {
+  tab = start_dragging()
+  tab.point_at(map(), 560.0, 200.0)
+  tab.pointer_up()
+  expect windows(tab) == ["LAD", "PAL", "SIN"] and not is_holding(tab) and tab.is_disabled("Undo")
+}
+
+test "Escape calls off a drag" {
+  tab = start_dragging()
+  tab.press("escape")
+  tab.pointer_up()
+  expect windows(tab) == ["LAD", "PAL", "SIN"] and not is_holding(tab)
+}
+
+test "a finger can drag a letter past one house to another, unless it's interrupted" {
+  tab = open_tab("/")
+  tab.finger_down(map(), 650.0, 86.0)
+  wait(600ms)
+  tab.finger_move(map(), 390.0, 300.0)
+  tab.finger_move(map(), 220.0, 60.0)
+  expect windows(tab) == ["LADP", "AL", "SIN"]
+  if each(true, false) {
+    tab.finger_up()
+    expect windows(tab) == ["LADP", "AL", "SIN"]
+  } else {
+    tab.cancel_touch()
+    expect windows(tab) == ["LAD", "PAL", "SIN"]
+  }
+
+  expect not is_holding(tab)
+}
