@@ -1,5 +1,5 @@
 import test_tabs { css, open_tab, wait }
-import ./playing { is_holding, plan_a_win, ring_and_wait, send, windows }
+import ./playing { is_holding, plan_a_win, ring, ring_and_wait, send, windows }
 
 with test_tabs
 
@@ -34,7 +34,7 @@ test "a night with a dark house earns nothing" {
 test "leaving while the vans drive doesn't bring night to the next town" {
   tab = open_tab("/")
   plan_a_win(tab)
-  tab.click("Ring the bell")
+  ring(tab)
   tab.click("Towns")
   tab.click("2, Serif Green, not begun")
   wait(5s)

@@ -1,5 +1,5 @@
 import test_tabs { BrowserTab, css, open_tab, wait }
-import ./playing { advice, is_holding, plan_a_win, ring_and_wait, send, signs, windows }
+import ./playing { advice, is_holding, plan_a_win, ring, ring_and_wait, send, signs, windows }
 
 with test_tabs
 
@@ -20,7 +20,7 @@ test "the vans all drive at once, and the lights come on when they've arrived" {
   tab = open_tab("/")
   plan_a_win(tab)
   parked = van_places(tab)
-  tab.click("Ring the bell")
+  ring(tab)
   wait(2s)
   expect van_places(tab).count(place => not parked.has(place)) == 3
   expect tab.count(css(".lit")) == 0
@@ -53,7 +53,7 @@ test "once the bell has rung, the hand is empty and the plan can't change" {
   tab = open_tab("/")
   plan_a_win(tab)
   tab.click("A, letter 2 of LAD")
-  tab.click("Ring the bell")
+  ring(tab)
   expect tab.is_disabled("Undo") and tab.is_disabled("Clear") and tab.is_disabled("Ring the bell")
   tab.press_in("D, letter 3 of LAD", "enter")
   tab.press_in("Cancel the van from PAL to SIN", "enter")
@@ -66,6 +66,6 @@ test "with reduced motion, night falls at once" {
   tab = open_tab("/")
   tab.set_reduced_motion(true)
   plan_a_win(tab)
-  tab.click("Ring the bell")
+  ring(tab)
   expect tab.count(css(".lit")) == 3
 }

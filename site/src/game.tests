@@ -1,5 +1,5 @@
 import test_tabs { css, open_blank_tab, open_tab, wait }
-import ./playing { is_holding, plan_a_win, send, windows }
+import ./playing { is_holding, plan_a_win, ring, send, windows }
 
 with test_tabs
 
@@ -38,7 +38,7 @@ test "a change in another tab calls off the move, and can't be undone from here"
   tab = open_tab("/")
   plan_a_win(tab)
   other = open_tab("/")
-  tab.click("Ring the bell")
+  ring(tab)
   other.click("Cancel the van from LAD to PAL")
   wait(5s)
   expect windows(tab) == ["SLAD", "AL", "PIN"]

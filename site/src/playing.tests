@@ -35,8 +35,13 @@ pub fn plan_a_win(tab: BrowserTab) {
   tab.click(css(".house.tint-1 .gap:nth-child(3 of .gap)"))
 }
 
-pub fn ring_and_wait(tab: BrowserTab) {
+pub fn ring(tab: BrowserTab) {
+  // With fewer frames, the drive is quicker to test.
   tab.set_frame_rate(4)
   tab.click("Ring the bell")
+}
+
+pub fn ring_and_wait(tab: BrowserTab) {
+  ring(tab)
   wait(5s)
 }
