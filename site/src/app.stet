@@ -2,7 +2,7 @@ import widgets/toasts
 import ./day
 import ./desk { Desk }
 import ./game
-import ./hand
+import ./keys
 import ./ledger { Ledger }
 import ./masthead { Masthead }
 import ./town_map { TownMap }
@@ -12,7 +12,7 @@ view Page() {
     class={day.hour.name}
     class.light={day.hour != :night}
     class.dark={day.hour == :night}
-    on.keydown.escape={hand.put_back()}
+    on.keydown={keys.run_shortcut(event)}
   >
     <Masthead/>
     <TownMap/>

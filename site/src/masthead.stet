@@ -2,9 +2,11 @@
 import icons { Icon }
 import ./atlas { Atlas }
 import ./game
+import ./help { Help }
 
 pub view Masthead() {
   var shows_atlas = false
+  var shows_help = false
 
   <header class="masthead">
     <h1>"Moving Day " <span>"for Letters"</span></h1>
@@ -14,7 +16,9 @@ pub view Masthead() {
     </hgroup>
     <nav aria-label="Menu">
       <button class="ghost" on.click={@shows_atlas = true}><Icon name={icons.map}/>"Towns"</button>
+      <button class="ghost" on.click={@shows_help = true}><Icon name={icons.book_open}/>"Rules"</button>
     </nav>
   </header>
   if @shows_atlas { <Atlas on.close={@shows_atlas = false}/> }
+  if @shows_help { <Help on.close={@shows_help = false}/> }
 }

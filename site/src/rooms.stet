@@ -16,6 +16,8 @@ pub data Gap { key number: Size, x: F64, left: F64, right: F64 }
 
 pub fn Tenant.letter(self, plan: Plan) -> Letter { plan.words[@home][@position] }
 
+pub fn Tenant.element_id(self) -> HtmlName { "letter-{@home}-{@position}" }
+
 pub table wall_width(word_size: Int) -> F64 {
   3    => 172.0
   4    => 204.0

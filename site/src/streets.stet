@@ -63,6 +63,13 @@ pub fn Streets.house_at(self, point: Point) -> Size? {
   @houses.find_where(lot => lot.contains(point))
 }
 
+// The nearest house that's this many rows further down the map.
+pub fn Streets.house_across(self, house: Size, rows_down: Int) -> Size? {
+  home = @houses[house]
+  row = @houses.filter(lot => lot.row == home.row + rows_down)
+  @houses.find(try row.min_by(lot => (lot.column - home.column).abs()))
+}
+
 pub fn Lot.contains(self, point: Point) -> Bool {
   (point.x - @origin().x).abs() < lot_width / 2.0 and 0.0 < point.y - @origin().y < lot_height
 }

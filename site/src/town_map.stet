@@ -5,6 +5,7 @@ import ./day
 import ./game
 import ./hand
 import ./hints { dream }
+import ./keys
 import ./night { Darkness, Fireworks, Lamplight }
 import ./nightfall { outlook }
 import ./plan { Plan }
@@ -63,6 +64,7 @@ view Household(plan: Plan, house: Size) {
     class.unlit={@is_dark}
     role="group"
     aria-label={plan.name_of(house)}
+    on.keydown={keys.move_focus(event, house)}
     style.--light-delay="{house * day.milliseconds_between_lights}ms"
   >
     if @is_lit { <Lamplight/> }

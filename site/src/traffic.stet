@@ -4,6 +4,7 @@ import ./day
 import ./game
 import ./hand
 import ./map_button { MapButton }
+import ./rooms { Tenant }
 import ./routes { Route }
 
 pub view RouteLine(route: Route) {
@@ -27,9 +28,8 @@ pub view MovingVan(route: Route) {
   live pose = pose_along(route.points, day.share_driven)
 
   fn cancel() {
-    letter_id: HtmlName = "letter-{@van.from}-{@van.leaver}"
+    Window.focus(Tenant { home: @van.from, position: @van.leaver }.element_id())
     game.cancel(@van.from)
-    Window.focus(letter_id)
   }
 
   <MapButton

@@ -29,7 +29,7 @@ view Occupant(house: Size, room: Room) {
   <MapButton
     label="{Char(@letter)}, letter {@tenant.position + 1} of {game.plan.name_of(@tenant.home)}"
     is_enabled={@can_move}
-    id="letter-{@tenant.home}-{@tenant.position}"
+    id={@tenant.element_id()}
     class="room tint-{@tenant.home}"
     class.newcomer={@tenant.home != house}
     aria-pressed={hand.held == @tenant}
@@ -49,7 +49,7 @@ view Vacancy(house: Size, gap: Gap, newcomer: Tenant) {
   fn settle() {
     hand.aim_at(@aim)
     hand.let_go()
-    Window.focus("letter-{newcomer.home}-{newcomer.position}")
+    Window.focus(newcomer.element_id())
   }
 
   <MapButton

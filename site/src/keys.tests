@@ -1,0 +1,36 @@
+import test_tabs { BrowserTab, css, open_tab, role, wait }
+import ./playing { is_holding, windows }
+
+with test_tabs
+
+fn press_all(tab: BrowserTab, names: Str) {
+  for name in names.words() { tab.press(name) }
+}
+
+test "a town can be won with the keyboard alone, and Undo does nothing after the bell" {
+  tab = open_tab("/")
+  tab.set_frame_rate(4)
+  tab.press_in("P, letter 1 of PAL", "enter")
+  press_all(tab, "down right enter")
+  expect windows(tab) == ["LAD", "AL", "SPIN"] and tab.is_focused("P, letter 1 of PAL")
+  press_all(tab, "left space up space")
+  press_all(tab, "right enter right right right right right enter b ctrl+z")
+  wait(5s)
+  expect windows(tab) == ["SAD", "ALL", "PIN"] and tab.count(css(".lit")) == 3
+}
+
+test "the shortcuts do what the rules say" {
+  tab = open_tab("/")
+  tab.click("Rules")
+  expect tab.is_visible(role(:dialog, "How to play"))
+  tab.click("Close")
+  tab.press_in("P, letter 1 of PAL", "enter")
+  press_all(tab, "down escape")
+  expect windows(tab) == ["LAD", "PAL", "SIN"] and not is_holding(tab)
+  expect tab.is_focused("P, letter 1 of PAL")
+
+  press_all(tab, "enter down enter b")
+  expect windows(tab) == ["LAD", "AL", "PSIN"] and tab.count(css("main.morning")) == 1
+  press_all(tab, "ctrl+z h")
+  expect windows(tab) == ["LAD", "PAL", "SIN"] and tab.texts(css(".dream")) == ["SAD"]
+}
