@@ -3,6 +3,7 @@
 import ./game
 import ./hand
 import ./nightfall { is_complete, lights_up, wins }
+import ./sound
 
 pub type Hour = morning | moving | night
 
@@ -27,10 +28,14 @@ pub action ring_bell() {
   if not @can_ring { return }
   hand.put_back()
   @hour = :moving
+  sound.tower_bell()
   if not Window.matches_media("(prefers-reduced-motion: reduce)") { await drive() }
   @share_driven = 1.0
   @hour = :night
   game.record_award()
+  for house in @lit_houses {
+    sound.doorbell(house, delay_seconds: F64(house * milliseconds_between_lights) / 1000.0)
+  }
 }
 
 fn drive() {

@@ -3,6 +3,7 @@ import widgets/toasts
 import ./game
 import ./plan { Van }
 import ./rooms { Tenant }
+import ./sound
 
 pub data Aim { house: Size, gap: Size }
 
@@ -41,6 +42,7 @@ pub fn let_go() {
   if @proposed_van is some(van) {
     mention_displaced(van)
     game.book(van)
+    sound.doorbell(van.to)
   }
 
   put_back()

@@ -3,6 +3,7 @@ import icons { Icon }
 import ./atlas { Atlas }
 import ./game
 import ./help { Help }
+import ./sound
 
 pub view Masthead() {
   var shows_atlas = false
@@ -17,6 +18,10 @@ pub view Masthead() {
     <nav aria-label="Menu">
       <button class="ghost" on.click={@shows_atlas = true}><Icon name={icons.map}/>"Towns"</button>
       <button class="ghost" on.click={@shows_help = true}><Icon name={icons.book_open}/>"Rules"</button>
+      <button class="ghost" on.click={sound.toggle()}>
+        <Icon name={if sound.is_on { icons.volume_2 } else { icons.volume_x }}/>
+        if sound.is_on { "Mute" } else { "Unmute" }
+      </button>
     </nav>
   </header>
   if @shows_atlas { <Atlas on.close={@shows_atlas = false}/> }
