@@ -33,6 +33,7 @@ main {
     "desk map" auto
     / 20rem minmax(0, 1fr);
   height: 100dvh;
+  min-height: 34rem;
   background: var(--paper);
 }
 
@@ -43,6 +44,18 @@ main {
 .toasts { --toasts-inset: 0.75rem 0.75rem auto auto }
 dialog { background: var(--paper) }
 dialog h2 { font: 700 1.5rem var(--font-heading) }
+
+/* In a small window the page scrolls, and the desk stays at the bottom. */
+@media (max-width: 900px) {
+  html:has(.map :focus) { scroll-padding-bottom: 9rem }
+
+  main {
+    grid-template: "masthead" auto "map" 1fr "ledger" auto "desk" auto / minmax(0, 1fr);
+    height: auto;
+    min-height: 100dvh;
+    --gutter: 0.75rem;
+  }
+}
 
 @media (prefers-reduced-motion: reduce) {
   * { animation: none !important; transition: none !important }

@@ -17,3 +17,11 @@ button:enabled:hover, .button:hover { background: var(--rule) }
 .brass { min-height: 3.1rem; font: 700 1.1rem var(--font-heading) }
 .brass:not(:disabled) { background: var(--brass); color: var(--ink); box-shadow: 0 3px 0 #b9861a }
 .brass:not(:disabled):hover { background: #ffd262 }
+
+@media (max-width: 900px) {
+  .desk { position: sticky; bottom: 0; display: flex; flex-wrap: wrap; gap: 0.4rem; padding-top: 0.5rem }
+  .desk > * { flex: auto }
+  .advice { width: 100%; min-height: 2lh; font-size: 0.95rem }
+  .tools button { flex-direction: column; gap: 0; font-size: 0.8rem }
+  .brass { min-height: 2.8rem; font-size: 1rem }
+}

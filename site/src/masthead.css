@@ -25,3 +25,25 @@ hgroup p { margin: 0; font-size: 0.8rem; color: #d3e8dc }
 
 nav { display: flex; margin: -0.5rem 0 }
 nav button { flex: auto; padding-inline: 0.4rem }
+
+@media (max-width: 900px) {
+  .masthead { grid-template-columns: minmax(0, 1fr) auto; gap: 0.1rem 0; padding-block: 0.5rem }
+  h1 { font-size: clamp(0.85rem, 4.4vw, 1.4rem); align-self: end }
+  h1 span { display: inline; font-size: 1em }
+
+  hgroup {
+    display: flex;
+    flex-flow: row wrap;
+    align-items: baseline;
+    gap: 0 0.4rem;
+    padding: 0;
+    outline: none;
+    background: none;
+  }
+
+  h2 { font-size: 0.85rem; color: inherit }
+  hgroup p { color: var(--muted-foreground) }
+
+  nav { grid-area: 1 / 2 / 3; margin: 0 }
+  nav button { flex-direction: column; gap: 0.1rem; font-size: 0.75rem }
+}

@@ -1,0 +1,26 @@
+import test_tabs { css, open_blank_tab, open_tab }
+import ./playing { windows }
+
+with test_tabs
+
+test "on a phone, a letter moves by two taps, and the map follows a turn of the screen" {
+  tab = open_blank_tab()
+  tab.add_touch_screen()
+  tab.resize(360, 640)
+  tab.visit("/")
+  tab.tap("P, letter 1 of PAL")
+  tab.tap("Turn SIN into SPIN")
+  expect windows(tab) == ["LAD", "AL", "SPIN"]
+  expect tab.attribute(css(".van"), "transform") == "translate(166.0 376.0)"
+  tab.resize(800, 360)
+  expect tab.attribute(css(".van"), "transform") == "translate(742.0 156.0)"
+}
+
+test "a city fits the window's width, and the bell stays in sight" {
+  tab = open_tab("/?town=city-1")
+  for (width, height) in [(320, 568), (768, 1024), (1366, 650)] {
+    tab.resize(width, height)
+    bell = tab.bounding_box("Ring the bell")
+    expect not tab.overflows_horizontally(css("html")) and bell.y + bell.height <= F64(height)
+  }
+}
