@@ -47,7 +47,7 @@ test "going back to a smaller town leaves the held letter behind" {
   tab.click("Towns")
   tab.click("City")
   tab.click("1, Cipherchester, not begun")
-  tab.click("E, letter 5 of PROVE")
+  tab.click("T, letter 5 of QUIET")
   tab.back()
   expect windows(tab) == ["LAD", "AL", "SPIN"] and not is_holding(tab)
 }

@@ -8,7 +8,7 @@ test "a link opens its town, and a bad link opens the town that was visited last
   expect tab.texts(css("hgroup")) == ["Riddlewick Village no. 1"]
   tab.visit(each("/", "/?town=village-61"))
   expect tab.address() == "/?town=village-1"
-  expect windows(tab) == ["WIRE", "HAZY", "BALD", "COPE", "DAD"]
+  expect windows(tab) == ["PORE", "SPOT", "SHED", "LIAR", "DAD"]
 }
 
 test "each town keeps its own plan, without what was undone" {

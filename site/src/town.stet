@@ -23,6 +23,11 @@ type Change { morning: Word, evening: Word, leaver: Size, gap: Size }
 
 fn Change.letter_sent(self) -> Letter { @morning[@leaver] }
 
+// In a plain trade, such as CAT for COT, the newcomer just takes the leaver's room.
+fn Change.is_plain_trade(self) -> Bool {
+  @morning[..@leaver] == @evening[..@leaver] and @morning[@leaver + 1..] == @evening[@leaver + 1..]
+}
+
 // Each household takes the letter that the one before it sends, and the last has to send the letter
 // that the first took. This is none if the search meets a dead end.
 fn draw_loop(word_sizes: [Int], edit rng: Rng) -> List<Change>? {
@@ -32,9 +37,13 @@ fn draw_loop(word_sizes: [Int], edit rng: Rng) -> List<Change>? {
     newcomer = changes.last().map(change => change.letter_sent()) else first_letter
     is_last = position == word_sizes.size - 1
     used = changes.map(change => change.morning) + changes.map(change => change.evening)
+
+    // Most changes are plain trades, so every other long word is made to do something livelier.
+    needs_twist = size > 3 and position % 2 == 1
     changes.push(try draw_change(size, newcomer, edit rng, change => {
       is_fresh = not used.has(change.morning) and not used.has(change.evening)
-      is_fresh and (change.letter_sent() == first_letter) == is_last
+      is_too_plain = needs_twist and change.is_plain_trade()
+      is_fresh and not is_too_plain and (change.letter_sent() == first_letter) == is_last
     }))
   }
 

@@ -20,5 +20,11 @@ test "every town can be won by a grand loop, with everyday words that all differ
 // Links and saved games name only the place. Changing the everyday words would change its town.
 test "a place keeps its town" {
   words = Town(Place { scale: :village, number: 1 }).solution.words
-  expect words.map(word => spelled(word)) == ["WIRE", "HAZY", "BALD", "COPE", "DAD"]
+  expect words.map(word => spelled(word)) == ["PORE", "SPOT", "SHED", "LIAR", "DAD"]
+}
+
+test "a trade is plain only if nobody else changes rooms" {
+  changes =
+    changes_to("CART", 'S').map(change => (spelled(change.evening), change.is_plain_trade()))
+  expect changes == [("CAST", true), ("CAST", true), ("SCAR", false)]
 }

@@ -36,43 +36,42 @@ GNAW GOAL GOAT GOLD GOLF GONE GONG GOOD GOWN GRAB GRAM GRAY GREW GREY GRID GRIM 
 GRUB GULF GULL GULP GUSH GUST HACK HAIL HAIR HALF HALL HALO HALT HAND HANG HARD HARE HARM HARP HATE
 HAUL HAVE HAWK HAZE HAZY HEAD HEAL HEAP HEAR HEAT HEED HEEL HEIR HELD HELM HELP HERB HERD HERE HERO
 HIDE HIGH HIKE HILL HILT HINT HIRE HISS HIVE HOAX HOLD HOLE HOLY HOME HONE HONK HOOD HOOF HOOK HOOP
-HOOT HOPE HORN HOSE HOST HOUR HOWL HUGE HULL HUMP HUNG HUNT HURL HURT HUSH HUSK HYMN ICON IDEA IDLE
-IDOL INCH INTO IRIS IRON ISLE ITCH ITEM JACK JADE JAIL JAZZ JEEP JEER JEST JOIN JOKE JOLT JUMP JUNK
-JURY JUST KEEL KEEN KEEP KELP KEPT KICK KILN KILT KIND KING KISS KITE KIWI KNEE KNEW KNIT KNOB KNOT
-KNOW LACE LACK LADY LAID LAIR LAKE LAMB LAMP LAND LANE LARD LARK LASH LAST LATE LAVA LAWN LAZY LEAD
-LEAF LEAK LEAN LEAP LEEK LEFT LEND LENS LENT LESS LIAR LICK LIFE LIFT LIKE LILY LIMB LIME LIMP LINE
-LINK LION LIST LIVE LOAD LOAF LOAN LOBE LOCK LOFT LOGO LONE LONG LOOK LOOM LOOP LOOT LORD LOSE LOSS
-LOST LOUD LOVE LUCK LULL LUMP LUNG LURE LURK LUSH LUTE MADE MAID MAIL MAIN MAKE MALE MALL MALT MANE
-MANY MARE MARK MART MASH MASK MASS MAST MATE MAZE MEAL MEAN MEAT MEEK MEET MELT MEMO MEND MENU MERE
-MESH MESS MICE MILD MILE MILK MILL MIME MIND MINE MINK MINT MISS MIST MITE MITT MOAN MOAT MOCK MODE
-MOLE MONK MOOD MOON MOOR MOPE MORE MOSS MOST MOTH MOVE MUCH MULE MUSE MUST MUTE MYTH NAIL NAME NAVY
-NEAR NEAT NECK NEED NEON NEST NEWS NEWT NEXT NICE NINE NODE NONE NOOK NOON NORM NOSE NOSY NOTE NOUN
-NUMB OATH OBEY OBOE OGRE OILY OMEN OMIT ONCE ONLY ONTO OOZE OPAL OPEN ORAL OVAL OVEN OVER PACE PACK
-PACT PAGE PAID PAIL PAIN PAIR PALE PALM PANE PANG PANT PARK PART PASS PAST PATH PAVE PAWN PEAK PEAL
-PEAR PEAT PECK PEEK PEEL PEEP PEER PELT PERK PEST PICK PIER PIKE PILE PILL PINE PINK PINT PIPE PITY
-PLAN PLAY PLEA PLOD PLOT PLOY PLUG PLUM PLUS POEM POET POKE POLE POLL POND PONY POOL POOR POPE PORE
-PORK PORT POSE POSH POST POUR POUT PRAM PRAY PREY PRIM PROD PROP PUCK PUFF PULL PULP PUMA PUMP PUNT
-PURE PURR PUSH QUIT QUIZ RACE RACK RAFT RAGE RAID RAIL RAIN RAKE RAMP RANG RANK RANT RARE RASH RATE
-RAVE READ REAL REAP REAR REED REEF REEL REIN RELY RENT REST RICE RICH RIDE RIFT RIND RING RINK RIOT
-RIPE RISE RISK RITE ROAD ROAM ROAR ROBE ROCK RODE ROLE ROLL ROMP ROOF ROOK ROOM ROOT ROPE ROSE ROSY
-RUBY RUDE RUIN RULE RUNG RUNT RUSH RUST SACK SAFE SAGA SAGE SAID SAIL SAKE SALE SALT SAME SAND SANE
-SANG SANK SASH SAVE SCAN SCAR SEAL SEAM SEAR SEAT SEED SEEK SEEM SEEN SEEP SELF SELL SEND SENT SEWN
-SHAM SHED SHIN SHIP SHOE SHOP SHOT SHOW SHUN SHUT SICK SIDE SIFT SIGH SIGN SILK SILL SILO SILT SING
-SINK SITE SIZE SKID SKIM SKIN SKIP SLAB SLAM SLAP SLAT SLED SLID SLIM SLIP SLIT SLOT SLOW SLUG SLUM
-SMOG SMUG SNAG SNAP SNIP SNOW SNUB SNUG SOAK SOAP SOAR SOCK SODA SOFA SOFT SOIL SOLD SOLE SOLO SOME
-SONG SOON SOOT SORE SORT SOUL SOUP SOUR SOWN SPAN SPAR SPED SPIN SPIT SPOT SPUN SPUR STAB STAG STAR
-STAY STEM STEP STEW STIR STOP STUB STUD STUN SUCH SUIT SULK SUNG SUNK SURE SURF SWAM SWAN SWAP SWAT
-SWAY SWIM TACK TACO TACT TAIL TAKE TALE TALK TALL TAME TANK TAPE TART TASK TAUT TAXI TEAL TEAM TEAR
-TEEN TELL TEND TENT TERM TEST TEXT THAN THAT THAW THEM THEN THEY THIN THIS THUD TICK TIDE TIDY TIER
-TILE TILL TILT TIME TINT TINY TIRE TOAD TOGA TOIL TOLD TOLL TOMB TONE TOOK TOOL TOOT TORE TORN TOSS
-TOTE TOUR TOWN TRAM TRAP TRAY TREE TREK TRIM TRIO TRIP TROT TRUE TUBA TUBE TUCK TUFT TUNA TUNE TURF
-TURN TUSK TWIG TWIN TYPE UGLY UNDO UNIT UPON URGE USER VAIN VALE VANE VARY VASE VAST VEER VEIL VEIN
-VENT VERB VERY VEST VETO VIAL VICE VIEW VILE VINE VISA VOID VOLE VOLT VOTE WADE WAFT WAGE WAIL WAIT
-WAKE WALK WALL WAND WANE WANT WARD WARM WARN WARP WART WARY WASH WASP WATT WAVE WAVY WAXY WEAK WEAR
-WEED WEEK WEEP WELD WELL WENT WEPT WERE WEST WHAT WHEN WHIM WHIP WICK WIDE WIFE WILD WILL WILT WILY
-WIND WINE WING WINK WIPE WIRE WIRY WISE WISH WISP WITH WOKE WOLF WOOD WOOL WORD WORE WORK WORM WORN
-WOVE WRAP WREN YANK YARD YARN YAWN YEAR YELL YELP YETI YOGA YOKE YOLK YOUR ZEAL ZERO ZEST ZINC ZONE
-ZOOM
+HOOT HOPE HORN HOSE HOST HOUR HOWL HUGE HULL HUNG HUNT HURL HURT HUSH HUSK HYMN ICON IDEA IDLE IDOL
+INCH INTO IRIS IRON ISLE ITCH ITEM JACK JADE JAIL JAZZ JEEP JEER JEST JOIN JOKE JOLT JUMP JUNK JURY
+JUST KEEL KEEN KEEP KELP KEPT KICK KILN KILT KIND KING KISS KITE KIWI KNEE KNEW KNIT KNOB KNOT KNOW
+LACE LACK LADY LAID LAIR LAKE LAMB LAMP LAND LANE LARD LARK LASH LAST LATE LAVA LAWN LAZY LEAD LEAF
+LEAK LEAN LEAP LEEK LEFT LEND LENS LENT LESS LIAR LICK LIFE LIFT LIKE LILY LIMB LIME LIMP LINE LINK
+LION LIST LIVE LOAD LOAF LOAN LOBE LOCK LOFT LOGO LONE LONG LOOK LOOM LOOP LOOT LORD LOSE LOSS LOST
+LOUD LOVE LUCK LULL LUMP LUNG LURE LURK LUSH LUTE MADE MAID MAIL MAIN MAKE MALE MALL MALT MANE MANY
+MARE MARK MART MASH MASK MASS MAST MATE MAZE MEAL MEAN MEAT MEEK MEET MELT MEMO MEND MENU MERE MESH
+MESS MICE MILD MILE MILK MILL MIME MIND MINE MINK MINT MISS MIST MITE MITT MOAN MOAT MOCK MODE MOLE
+MONK MOOD MOON MOOR MOPE MORE MOSS MOST MOTH MOVE MUCH MULE MUSE MUST MUTE MYTH NAIL NAME NAVY NEAR
+NEAT NECK NEED NEON NEST NEWS NEWT NEXT NICE NINE NODE NONE NOOK NOON NORM NOSE NOSY NOTE NOUN NUMB
+OATH OBEY OBOE OGRE OILY OMEN OMIT ONCE ONLY ONTO OOZE OPAL OPEN ORAL OVAL OVEN OVER PACE PACK PACT
+PAGE PAID PAIL PAIN PAIR PALE PALM PANE PANG PANT PARK PART PASS PAST PATH PAVE PAWN PEAK PEAL PEAR
+PEAT PECK PEEK PEEL PEEP PEER PELT PERK PEST PICK PIER PIKE PILE PILL PINE PINK PINT PIPE PITY PLAN
+PLAY PLEA PLOD PLOT PLOY PLUG PLUM PLUS POEM POET POKE POLE POLL POND PONY POOL POOR POPE PORE PORK
+PORT POSE POSH POST POUR POUT PRAM PRAY PREY PRIM PROD PROP PUCK PUFF PULL PULP PUMA PUMP PUNT PURE
+PURR PUSH QUIT QUIZ RACE RACK RAFT RAGE RAID RAIL RAIN RAKE RAMP RANG RANK RANT RARE RASH RATE RAVE
+READ REAL REAP REAR REED REEF REEL REIN RELY RENT REST RICE RICH RIDE RIFT RIND RING RINK RIOT RIPE
+RISE RISK RITE ROAD ROAM ROAR ROBE ROCK RODE ROLE ROLL ROMP ROOF ROOK ROOM ROOT ROPE ROSE ROSY RUBY
+RUDE RUIN RULE RUNG RUNT RUSH RUST SACK SAFE SAGA SAGE SAID SAIL SAKE SALE SALT SAME SAND SANE SANG
+SANK SASH SAVE SCAN SCAR SEAL SEAM SEAR SEAT SEED SEEK SEEM SEEN SEEP SELF SELL SEND SENT SEWN SHAM
+SHED SHIN SHIP SHOE SHOP SHOT SHOW SHUN SHUT SICK SIDE SIFT SIGH SIGN SILK SILL SILO SILT SING SINK
+SITE SIZE SKID SKIM SKIN SKIP SLAB SLAM SLAP SLAT SLED SLID SLIM SLIP SLIT SLOT SLOW SLUG SLUM SMOG
+SMUG SNAG SNAP SNIP SNOW SNUB SNUG SOAK SOAP SOAR SOCK SODA SOFA SOFT SOIL SOLD SOLE SOLO SOME SONG
+SOON SOOT SORE SORT SOUL SOUP SOUR SOWN SPAN SPAR SPED SPIN SPIT SPOT SPUN SPUR STAB STAG STAR STAY
+STEM STEP STEW STIR STOP STUB STUD STUN SUCH SUIT SULK SUNG SUNK SURE SURF SWAM SWAN SWAP SWAT SWAY
+SWIM TACK TACO TACT TAIL TAKE TALE TALK TALL TAME TANK TAPE TART TASK TAUT TAXI TEAL TEAM TEAR TEEN
+TELL TEND TENT TERM TEST TEXT THAN THAT THAW THEM THEN THEY THIN THIS THUD TICK TIDE TIDY TIER TILE
+TILL TILT TIME TINT TINY TIRE TOAD TOGA TOIL TOLD TOLL TOMB TONE TOOK TOOL TOOT TORE TORN TOSS TOTE
+TOUR TOWN TRAM TRAP TRAY TREE TREK TRIM TRIO TRIP TROT TRUE TUBA TUBE TUCK TUFT TUNA TUNE TURF TURN
+TUSK TWIG TWIN TYPE UGLY UNDO UNIT UPON URGE USER VAIN VALE VANE VARY VASE VAST VEER VEIL VEIN VENT
+VERB VERY VEST VETO VIAL VICE VIEW VILE VINE VISA VOID VOLE VOLT VOTE WADE WAFT WAGE WAIL WAIT WAKE
+WALK WALL WAND WANE WANT WARD WARM WARN WARP WART WARY WASH WASP WATT WAVE WAVY WAXY WEAK WEAR WEED
+WEEK WEEP WELD WELL WENT WEPT WERE WEST WHAT WHEN WHIM WHIP WICK WIDE WIFE WILD WILL WILT WILY WIND
+WINE WING WINK WIPE WIRE WIRY WISE WISH WISP WITH WOKE WOLF WOOD WOOL WORD WORE WORK WORM WORN WOVE
+WRAP WREN YANK YARD YARN YAWN YEAR YELL YELP YETI YOGA YOKE YOLK YOUR ZEAL ZERO ZEST ZINC ZONE ZOOM
 
 ABIDE ABODE ABOUT ABOVE ACORN ACTOR ACUTE ADAPT ADEPT ADMIT ADOPT ADORE ADORN ADULT AFTER AGAIN
 AGENT AGILE AGLOW AGONY AGREE AHEAD AISLE ALARM ALBUM ALERT ALGAE ALIEN ALIGN ALIKE ALIVE ALLEY
@@ -133,44 +132,44 @@ OWNER OZONE PAINT PANEL PANIC PANSY PAPER PARKA PARTY PASTA PASTE PATCH PATIO PA
 PEARL PECAN PEDAL PENNY PERCH PERIL PERKY PETAL PETTY PHASE PHONE PHOTO PIANO PICKY PIECE PIETY
 PILOT PINCH PIPER PITCH PIVOT PIXEL PIXIE PIZZA PLACE PLAID PLAIN PLAIT PLANE PLANK PLANT PLATE
 PLAZA PLEAD PLEAT PLUCK PLUMB PLUME PLUMP PLUSH POACH POINT POISE POKER POLAR POLKA POPPY PORCH
-POUCH POUND POWER PRANK PRAWN PREEN PRESS PRICE PRICK PRIDE PRIME PRINT PRIOR PRISM PRIZE PROBE
-PRONE PRONG PROOF PROSE PROUD PROVE PROWL PRUNE PUFFY PULSE PUNCH PUPIL PUPPY PURGE PURSE PUSHY
-PUTTY QUACK QUAIL QUAKE QUART QUEEN QUELL QUERY QUEST QUEUE QUICK QUIET QUILL QUILT QUIRK QUITE
-QUOTA QUOTE RACER RADAR RADIO RAINY RAISE RALLY RANCH RANGE RAPID RATIO RAVEN RAZOR REACH REACT
-READY REALM REBEL RECAP REFER REGAL REIGN RELAX RELAY RELIC RENEW REPAY REPEL REPLY RESET RESIN
-REVEL RHINO RHYME RIDER RIDGE RIGHT RIGID RINSE RIPEN RISEN RISKY RIVAL RIVER RIVET ROAST ROBIN
-ROBOT ROCKY RODEO ROGUE ROOMY ROOST ROTOR ROUGE ROUGH ROUND ROUSE ROUTE ROVER ROWDY ROYAL RUDDY
-RUGBY RULER RUNNY RURAL RUSTY SADLY SAFER SAINT SALAD SALON SALSA SALTY SALVE SANDY SATIN SAUCE
-SAUNA SAVER SCALD SCALE SCALP SCALY SCAMP SCANT SCARE SCARF SCARY SCENE SCENT SCOFF SCOLD SCONE
-SCOOP SCOOT SCOPE SCORE SCORN SCOUR SCOUT SCOWL SCRAP SCREW SCRUB SEDAN SEIZE SENSE SERUM SERVE
-SEVEN SEVER SEWER SHACK SHADE SHADY SHAFT SHAKE SHAKY SHALE SHALL SHAME SHAPE SHARD SHARE SHARK
-SHARP SHAVE SHAWL SHEAF SHEAR SHEEN SHEEP SHEER SHEET SHELF SHELL SHIFT SHINE SHINY SHIRE SHIRK
-SHIRT SHOAL SHOCK SHONE SHOOK SHOOT SHORE SHORN SHORT SHOUT SHOVE SHOWN SHOWY SHRED SHREW SHRUB
-SHRUG SHUNT SIEGE SIEVE SIGHT SILKY SILLY SINCE SINGE SIREN SIXTH SIXTY SKATE SKIER SKILL SKIRT
-SKULK SKULL SKUNK SLACK SLAIN SLANG SLANT SLASH SLATE SLEEK SLEEP SLEET SLEPT SLICE SLICK SLIDE
-SLIME SLIMY SLING SLINK SLOPE SLOSH SLOTH SLUMP SLUNG SLURP SLUSH SMACK SMALL SMART SMASH SMEAR
-SMELL SMELT SMILE SMIRK SMITH SMOCK SMOKE SMOKY SNACK SNAIL SNAKE SNARE SNARL SNEAK SNEER SNIFF
-SNIPE SNOOP SNORE SNORT SNOUT SNOWY SOAPY SOBER SOGGY SOLAR SOLID SOLVE SONAR SONIC SORRY SOUND
-SOUTH SPACE SPADE SPARE SPARK SPAWN SPEAK SPEAR SPECK SPEED SPELL SPEND SPENT SPICE SPICY SPIKE
-SPIKY SPILL SPINE SPINY SPIRE SPITE SPLAT SPLIT SPOIL SPOKE SPOOF SPOOK SPOOL SPOON SPORE SPORT
-SPOUT SPRAY SPREE SPRIG SPURN SPURT SQUAD SQUAT SQUID STACK STAFF STAGE STAIN STAIR STAKE STALE
-STALK STALL STAMP STAND STANK STARE STARK START STASH STATE STAVE STEAK STEAL STEAM STEED STEEL
-STEEP STEER STERN STICK STIFF STILL STILT STING STINK STINT STOCK STOKE STOLE STOMP STONE STONY
-STOOD STOOL STOOP STORE STORK STORM STORY STOUT STOVE STRAP STRAW STRAY STRIP STRUM STRUT STUCK
-STUDY STUFF STUMP STUNG STUNT STYLE SUEDE SUGAR SUITE SULKY SUNNY SUPER SURGE SURLY SWAMP SWARM
-SWEAR SWEAT SWEEP SWEET SWELL SWEPT SWIFT SWINE SWING SWIPE SWIRL SWISH SWOON SWOOP SWORD SWORE
-SWORN SWUNG SYRUP TABBY TABLE TACKY TAINT TAKEN TALLY TALON TANGO TANGY TAPER TARDY TASTE TASTY
-TAUNT TAWNY TEACH TEASE TEDDY TEETH TEMPO TEMPT TENOR TENSE TENTH TEPID TERSE THANK THEFT THEIR
-THEME THERE THESE THICK THIEF THIGH THING THINK THIRD THORN THOSE THREE THREW THROB THROW THUMB
-THUMP THYME TIARA TIDAL TIGER TIGHT TIMER TIMID TINGE TITLE TOAST TODAY TOKEN TONIC TOOTH TOPAZ
-TOPIC TORCH TORSO TOTAL TOTEM TOUCH TOUGH TOWEL TOWER TOXIC TRACE TRACK TRACT TRADE TRAIL TRAIN
-TRAIT TRAMP TRASH TRAWL TREAD TREAT TREND TRIAL TRIBE TRICK TRIED TRILL TRIPE TRITE TROLL TROOP
-TROUT TROVE TRUCE TRUCK TRULY TRUNK TRUST TRUTH TULIP TUMMY TUNER TUNIC TUTOR TWANG TWEAK TWEED
-TWEET TWICE TWINE TWIRL TWIST UDDER UNCLE UNDER UNFIT UNION UNITE UNITY UNTIE UNTIL UPPER UPSET
-URBAN USAGE USHER USUAL UTTER VAGUE VALET VALID VALUE VALVE VAULT VENOM VENUE VERGE VERSE VIDEO
-VIGIL VILLA VINYL VIOLA VIPER VIRAL VIRUS VISIT VISOR VISTA VITAL VIVID VOCAL VOGUE VOICE VOTER
-VOUCH VOWEL WACKY WAFER WAGER WAGON WAIST WAIVE WAKEN WALTZ WASTE WATCH WATER WAVER WEARY WEAVE
-WEDGE WEEDY WEIGH WEIRD WHACK WHALE WHARF WHEAT WHEEL WHERE WHICH WHIFF WHILE WHINE WHIRL WHISK
-WHITE WHOLE WHOSE WIDEN WIDER WIDOW WIDTH WIELD WINCE WINCH WINDY WIPER WISER WISPY WITCH WITTY
-WOKEN WOMAN WOMEN WOODY WORDY WORLD WORRY WORSE WORST WORTH WOULD WOUND WOVEN WRATH WRECK WRING
-WRIST WRITE WRONG WROTE WRUNG YACHT YEARN YEAST YIELD YODEL YOUNG YOUTH YUMMY ZEBRA ZESTY
+POUCH POUND POWER PRANK PRAWN PREEN PRESS PRICE PRIDE PRIME PRINT PRIOR PRISM PRIZE PROBE PRONE
+PRONG PROOF PROSE PROUD PROVE PROWL PRUNE PUFFY PULSE PUNCH PUPIL PUPPY PURGE PURSE PUSHY PUTTY
+QUACK QUAIL QUAKE QUART QUEEN QUELL QUERY QUEST QUEUE QUICK QUIET QUILL QUILT QUIRK QUITE QUOTA
+QUOTE RACER RADAR RADIO RAINY RAISE RALLY RANCH RANGE RAPID RATIO RAVEN RAZOR REACH REACT READY
+REALM REBEL RECAP REFER REGAL REIGN RELAX RELAY RELIC RENEW REPAY REPEL REPLY RESET RESIN REVEL
+RHINO RHYME RIDER RIDGE RIGHT RIGID RINSE RIPEN RISEN RISKY RIVAL RIVER RIVET ROAST ROBIN ROBOT
+ROCKY RODEO ROGUE ROOMY ROOST ROTOR ROUGE ROUGH ROUND ROUSE ROUTE ROVER ROWDY ROYAL RUDDY RUGBY
+RULER RUNNY RURAL RUSTY SADLY SAFER SAINT SALAD SALON SALSA SALTY SALVE SANDY SATIN SAUCE SAUNA
+SAVER SCALD SCALE SCALP SCALY SCAMP SCANT SCARE SCARF SCARY SCENE SCENT SCOFF SCOLD SCONE SCOOP
+SCOOT SCOPE SCORE SCORN SCOUR SCOUT SCOWL SCRAP SCREW SCRUB SEDAN SEIZE SENSE SERUM SERVE SEVEN
+SEVER SEWER SHACK SHADE SHADY SHAFT SHAKE SHAKY SHALE SHALL SHAME SHAPE SHARD SHARE SHARK SHARP
+SHAVE SHAWL SHEAF SHEAR SHEEN SHEEP SHEER SHEET SHELF SHELL SHIFT SHINE SHINY SHIRE SHIRK SHIRT
+SHOAL SHOCK SHONE SHOOK SHOOT SHORE SHORN SHORT SHOUT SHOVE SHOWN SHOWY SHRED SHREW SHRUB SHRUG
+SHUNT SIEGE SIEVE SIGHT SILKY SILLY SINCE SINGE SIREN SIXTH SIXTY SKATE SKIER SKILL SKIRT SKULK
+SKULL SKUNK SLACK SLAIN SLANG SLANT SLASH SLATE SLEEK SLEEP SLEET SLEPT SLICE SLICK SLIDE SLIME
+SLIMY SLING SLINK SLOPE SLOSH SLOTH SLUMP SLUNG SLURP SLUSH SMACK SMALL SMART SMASH SMEAR SMELL
+SMELT SMILE SMIRK SMITH SMOCK SMOKE SMOKY SNACK SNAIL SNAKE SNARE SNARL SNEAK SNEER SNIFF SNIPE
+SNOOP SNORE SNORT SNOUT SNOWY SOAPY SOBER SOGGY SOLAR SOLID SOLVE SONAR SONIC SORRY SOUND SOUTH
+SPACE SPADE SPARE SPARK SPAWN SPEAK SPEAR SPECK SPEED SPELL SPEND SPENT SPICE SPICY SPIKE SPIKY
+SPILL SPINE SPINY SPIRE SPITE SPLAT SPLIT SPOIL SPOKE SPOOF SPOOK SPOOL SPOON SPORE SPORT SPOUT
+SPRAY SPREE SPRIG SPURN SPURT SQUAD SQUAT SQUID STACK STAFF STAGE STAIN STAIR STAKE STALE STALK
+STALL STAMP STAND STANK STARE STARK START STASH STATE STAVE STEAK STEAL STEAM STEED STEEL STEEP
+STEER STERN STICK STIFF STILL STILT STING STINK STINT STOCK STOKE STOLE STOMP STONE STONY STOOD
+STOOL STOOP STORE STORK STORM STORY STOUT STOVE STRAP STRAW STRAY STRIP STRUM STRUT STUCK STUDY
+STUFF STUMP STUNG STUNT STYLE SUEDE SUGAR SUITE SULKY SUNNY SUPER SURGE SURLY SWAMP SWARM SWEAR
+SWEAT SWEEP SWEET SWELL SWEPT SWIFT SWINE SWING SWIPE SWIRL SWISH SWOON SWOOP SWORD SWORE SWORN
+SWUNG SYRUP TABBY TABLE TACKY TAINT TAKEN TALLY TALON TANGO TANGY TAPER TARDY TASTE TASTY TAUNT
+TAWNY TEACH TEASE TEDDY TEETH TEMPO TEMPT TENOR TENSE TENTH TEPID TERSE THANK THEFT THEIR THEME
+THERE THESE THICK THIEF THIGH THING THINK THIRD THORN THOSE THREE THREW THROB THROW THUMB THUMP
+THYME TIARA TIDAL TIGER TIGHT TIMER TIMID TINGE TITLE TOAST TODAY TOKEN TONIC TOOTH TOPAZ TOPIC
+TORCH TORSO TOTAL TOTEM TOUCH TOUGH TOWEL TOWER TOXIC TRACE TRACK TRACT TRADE TRAIL TRAIN TRAIT
+TRAMP TRASH TRAWL TREAD TREAT TREND TRIAL TRIBE TRICK TRIED TRILL TRIPE TRITE TROLL TROOP TROUT
+TROVE TRUCE TRUCK TRULY TRUNK TRUST TRUTH TULIP TUMMY TUNER TUNIC TUTOR TWANG TWEAK TWEED TWEET
+TWICE TWINE TWIRL TWIST UDDER UNCLE UNDER UNFIT UNION UNITE UNITY UNTIE UNTIL UPPER UPSET URBAN
+USAGE USHER USUAL UTTER VAGUE VALET VALID VALUE VALVE VAULT VENOM VENUE VERGE VERSE VIDEO VIGIL
+VILLA VINYL VIOLA VIPER VIRAL VIRUS VISIT VISOR VISTA VITAL VIVID VOCAL VOGUE VOICE VOTER VOUCH
+VOWEL WACKY WAFER WAGER WAGON WAIST WAIVE WAKEN WALTZ WASTE WATCH WATER WAVER WEARY WEAVE WEDGE
+WEEDY WEIGH WEIRD WHACK WHALE WHARF WHEAT WHEEL WHERE WHICH WHIFF WHILE WHINE WHIRL WHISK WHITE
+WHOLE WHOSE WIDEN WIDER WIDOW WIDTH WIELD WINCE WINCH WINDY WIPER WISER WISPY WITCH WITTY WOKEN
+WOMAN WOMEN WOODY WORDY WORLD WORRY WORSE WORST WORTH WOULD WOUND WOVEN WRATH WRECK WRING WRIST
+WRITE WRONG WROTE WRUNG YACHT YEARN YEAST YIELD YODEL YOUNG YOUTH YUMMY ZEBRA ZESTY
