@@ -42,7 +42,13 @@ fn follow() {
   }
 
   @position = point
-  hand.aim_at(gap_under(point))
+  hand.aim_at(if is_over_desk() { none } else { gap_under(point) })
+}
+
+// On a phone, the desk hides some of the houses.
+fn is_over_desk() -> Bool {
+  desk = page.rect(".desk") else return false
+  @drag.pointer.y > desk.y and @drag.pointer.x < desk.x + desk.width
 }
 
 fn gap_under(point: Point) -> Aim? {
@@ -55,11 +61,16 @@ fn gap_under(point: Point) -> Aim? {
 
 fn drop() {
   follow()
-  house = if @position is some(point) { screen.layout.house_at(point) } else { none }
+  (some(tenant), some(point)) = (hand.held, @position) else return abandon()
   @position = none
+  if screen.layout.house_at(point) == tenant.home { drop_at_home(tenant) } else { hand.let_go() }
+}
 
-  // A drag that ends at the letter's own house is probably a shaky click, so it stays in the hand.
-  if house != hand.held?.home { hand.let_go() }
+// A letter that never left was probably just clicked with a shaky hand, so that one stays held.
+fn drop_at_home(tenant: Tenant) {
+  if game.plan.van_from(tenant.home)?.leaver != tenant.position { return }
+  game.cancel(tenant.home)
+  hand.put_back()
 }
 
 fn abandon() {

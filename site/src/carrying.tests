@@ -42,6 +42,27 @@ test "a letter that's dropped on the road goes home" {
   expect windows(tab) == ["LAD", "PAL", "SIN"] and not is_holding(tab) and tab.is_disabled("Undo")
 }
 
+test "dragging a newcomer back to its own house cancels its van" {
+  tab = start_dragging()
+  tab.pointer_up()
+  tab.pointer_down()
+  tab.point_at(map(), 560.0, 200.0)
+  tab.point_at(map(), 696.0, 86.0)
+  tab.pointer_up()
+  expect windows(tab) == ["LAD", "PAL", "SIN"] and not is_holding(tab)
+}
+
+test "a letter can't be dropped on a house that's hidden behind the desk" {
+  tab = open_tab("/")
+  tab.resize(390, 400)
+  tab.point_at(map(), 74.0, 86.0)
+  tab.pointer_down()
+  tab.point_at(map(), 264.0, 150.0)
+  tab.point_at(map(), 390.0, 385.0)
+  tab.pointer_up()
+  expect windows(tab) == ["LAD", "PAL", "SIN"]
+}
+
 test "Escape calls off a drag" {
   tab = start_dragging()
   tab.press("escape")
