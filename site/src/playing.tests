@@ -29,6 +29,10 @@ pub fn advice(tab: BrowserTab) -> Text { tab.texts(css(".advice")).join("") }
 pub fn plan_a_win(tab: BrowserTab) {
   send(tab, "P, letter 1 of PAL", "SIN into SPIN")
   send(tab, "S, letter 1 of SIN", "LAD into SLAD")
+  turn_pal_into_all(tab)
+}
+
+pub fn turn_pal_into_all(tab: BrowserTab) {
   tab.click("L, letter 1 of LAD")
 
   // The gaps on both sides of PAL's own L make ALL, so they have the same label.
