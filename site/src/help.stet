@@ -9,7 +9,11 @@ pub view Help(on.close) {
       <h2>"How to play"</h2>
       <button class="end" on.click={on.close()}>"Close"</button>
     </header>
-    <p class="example" role="img" aria-label="CART sends its R away, takes in an O, and becomes COAT.">
+    <p
+      class="example"
+      role="img"
+      aria-label="CART sends its R away, takes in an O, and becomes COAT."
+    >
       <b>"C"</b><b>"A"</b><b class="tint-0">"R"</b><b>"T"</b>
       <span>"→"</span>
       <b>"C"</b><b class="tint-1">"O"</b><b>"A"</b><b>"T"</b>
@@ -17,7 +21,9 @@ pub view Help(on.close) {
     <ol>
       <li>"Pick a letter, and then a gap in another house. Or just drag it there."</li>
       <li>"Every house must lose one letter and gain one. Those who stay keep their order."</li>
-      <li>"Ring the bell. Each house that spells a new word lights up, and you win if they all do."</li>
+      <li>
+        "Ring the bell. Each house that spells a new word lights up, and you win if they all do."
+      </li>
     </ol>
     <p>
       "To change your mind, move the letter again, or pick its van to cancel it. "

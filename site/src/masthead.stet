@@ -17,7 +17,9 @@ pub view Masthead() {
     </hgroup>
     <nav aria-label="Menu">
       <button class="ghost" on.click={@shows_atlas = true}><Icon name={icons.map}/>"Towns"</button>
-      <button class="ghost" on.click={@shows_help = true}><Icon name={icons.book_open}/>"Rules"</button>
+      <button class="ghost" on.click={@shows_help = true}>
+        <Icon name={icons.book_open}/>"Rules"
+      </button>
       <button class="ghost" on.click={sound.toggle()}>
         <Icon name={if sound.is_on { icons.volume_2 } else { icons.volume_x }}/>
         if sound.is_on { "Mute" } else { "Unmute" }

@@ -18,7 +18,7 @@
   stroke: color-mix(in oklab, var(--tint) 45%, #fff6d0);
   stroke-width: 3;
   opacity: 0;
-  animation: burst 2600ms ease-out infinite;
+  animation: burst 2600ms ease-out 4;
 }
 
 @keyframes dusk {

@@ -1,6 +1,6 @@
 .sky { fill: #c4e6f2 }
 .sun { fill: #ffd45e; stroke: #fff1bd99; stroke-width: 16; paint-order: stroke }
-.cloud { fill: #fff; opacity: 0.9; animation: drift 40s ease-in-out infinite alternate }
+.cloud { fill: #fff; opacity: 0.9 }
 
 .far-hills { fill: #93c79d }
 .grass { fill: #b5d98f }
@@ -19,7 +19,7 @@
 
 .pond { fill: #8ccbe0; stroke: #e6e2b8; stroke-width: 5 }
 .ripple { stroke: #d8f1f8; stroke-width: 2.5 }
-.duck { fill: #fff; animation: paddle 7s ease-in-out infinite alternate }
+.duck { fill: #fff }
 .beak { fill: #f29a2e }
 
 .square { fill: #e9ddc0 }
@@ -32,12 +32,11 @@
 .clock-hand { stroke: #55463f; stroke-width: 2.2 }
 
 :global(.moving) .bell { animation: swing 700ms ease-in-out 3 }
-:global(.moving) :is(.sky, .sun, .hour, .cloud) { transition: all 4200ms ease-in }
+:global(.moving) :is(.sky, .sun, .hour, .cloud, .duck) { transition: all 4200ms ease-in }
 :global(main:not(.morning)) .sky { fill: #4a4fa6 }
 :global(main:not(.morning)) .sun { translate: 90px 80px }
 :global(main:not(.morning)) .hour { rotate: 330deg }
-:global(main:not(.morning)) .cloud { opacity: 0.2 }
+:global(main:not(.morning)) .cloud { opacity: 0.2; translate: 120px 0 }
+:global(main:not(.morning)) .duck { translate: 48px 8px }
 
 @keyframes swing { 25% { rotate: 28deg } 75% { rotate: -28deg } }
-@keyframes drift { to { translate: 90px 0 } }
-@keyframes paddle { from { translate: -16px 0 } to { translate: 18px 4px } }

@@ -7,12 +7,12 @@
   stroke: #ffffffcc;
   stroke-width: 2.4;
   stroke-dasharray: 1 15;
-  animation: flow 900ms linear infinite;
+  animation: flow 12s ease-out;
 }
 
 /* After dark, the routes become strings of lights. */
 :global(.night) .casing { stroke: var(--tint); stroke-opacity: 0.25; stroke-width: 13 }
-:global(.night) .current { stroke: #ffe9a0; stroke-width: 3.4 }
+:global(.night) .current { stroke: #ffe9a0; stroke-width: 3.4; animation-name: chase }
 
 .van[aria-disabled="true"] { pointer-events: none }
 .wheels { stroke: #2b2530; stroke-width: 5 }
@@ -32,5 +32,6 @@
   .van[tabindex="0"] .cancel { opacity: 1 }
 }
 
-@keyframes flow { to { stroke-dashoffset: -16 } }
+@keyframes flow { to { stroke-dashoffset: -240 } }
+@keyframes chase { to { stroke-dashoffset: -480 } }
 @keyframes switch-on { from { opacity: 0 } }
