@@ -1,4 +1,4 @@
-import test_tabs { css, open_tab, wait }
+import test_tabs { css, open_blank_tab, open_tab, wait }
 import ./playing { is_holding, plan_a_win, ring, ring_and_wait, send, windows }
 
 with test_tabs
@@ -50,4 +50,13 @@ test "going back to a smaller town leaves the held letter behind" {
   tab.click("T, letter 5 of QUIET")
   tab.back()
   expect windows(tab) == ["LAD", "AL", "SPIN"] and not is_holding(tab)
+}
+
+test "a town that was lit by separate loops is counted, but isn't marked as a grand loop" {
+  tab = open_blank_tab()
+  tab.store(:local, "journal", `{"entries":{"hamlet-3":{"award":"lights_on"}}}`)
+  tab.visit("/")
+  tab.click("Towns")
+  expect tab.is_visible("3, Comma Nook, lights on")
+  expect tab.texts(css(".tally")) == ["3 houses each. You’ve lit 1 of 60."]
 }

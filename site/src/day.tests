@@ -38,7 +38,7 @@ test "a house with no word stays dark, and the plan can be mended in the morning
   plan_a_win(tab)
   send(tab, "P, letter 1 of PAL", "SIN into INP")
   ring_and_wait(tab)
-  expect tab.texts(css(".lit .room")).join("") == "SADALL"
+  expect tab.texts(css(".lit .room")).join("") == "SADALL" and tab.count(css(".lamplight")) == 2
   expect signs(tab) == ["", "", "unknown word"] and tab.count(css(".fireworks")) == 0
   expect advice(tab) == "Lights are on in 2 of 3 houses. Still dark: INP."
 

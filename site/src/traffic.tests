@@ -10,7 +10,8 @@ test "a van waits by its house with its letter, and its route ends at the other 
   expect tab.attribute(css(".van"), "transform") == "translate(742.0 156.0)"
   path = tab.attribute(css(".route.tint-1 .line"), "d") else ""
   expect path.starts_with("M 742.0 156.0") and path.ends_with("L 362.0 376.0")
-  expect tab.texts(css(".tint-1 .leaving")) == ["A"]
+  expect tab.attribute(css(".arrow"), "transform") == "translate(362.0 376.0)"
+  expect tab.texts(css(".tint-1 .leaving")) == ["A"] and tab.texts(css(".newcomer")) == ["A"]
 }
 
 test "clicking a van sends its letter home, and leaves the other vans" {
