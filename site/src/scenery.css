@@ -34,7 +34,7 @@
 :global(.moving) .bell { animation: swing 700ms ease-in-out 3 }
 :global(.moving) :is(.sky, .sun, .hour, .cloud, .duck) { transition: all 4200ms ease-in }
 :global(main:not(.morning)) .sky { fill: #4a4fa6 }
-:global(main:not(.morning)) .sun { translate: 90px 80px }
+:global(main:not(.morning)) .sun { translate: 90px 110px }
 :global(main:not(.morning)) .hour { rotate: 330deg }
 :global(main:not(.morning)) .cloud { opacity: 0.2; translate: 120px 0 }
 :global(main:not(.morning)) .duck { translate: 48px 8px }

@@ -14,6 +14,9 @@ svg {
   -webkit-tap-highlight-color: transparent;
 }
 
+/* A house gets the focus when the letter that had it is dragged away. */
+.house { outline: none }
+
 @media (max-width: 640px) {
   .map { padding: 0 }
 }

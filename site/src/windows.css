@@ -17,8 +17,8 @@
 .carried { pointer-events: none }
 .carried .tile { rotate: -8deg; filter: drop-shadow(0 6px 4px #0005) }
 
-/* Over a house, the letter shrinks so that the word it would make can be read. */
-.carried.aimed .tile { scale: 0.4 }
+/* Over a house, the letter shows at the window that it would take instead. */
+.carried.aimed .tile { scale: 0 }
 
 /* A newcomer's window is empty while its van is on the road. */
 :global(.moving) .newcomer .letter { visibility: hidden }
