@@ -1,5 +1,7 @@
+import test_tabs { css, open_blank_tab }
 import ./convoys { is_grand_loop }
 import ./dictionary { spelled }
+import ./hints { dream }
 import ./nightfall { evening_word }
 import ./places { Scale }
 
@@ -21,6 +23,37 @@ test "every town can be won by a grand loop, with everyday words that all differ
 test "a place keeps its town" {
   words = Town(Place { scale: :village, number: 1 }).solution.words
   expect words.map(word => spelled(word)) == ["PORE", "SPOT", "SHED", "LIAR", "DAD"]
+}
+
+// Each line has a place's code and name, and then each house's morning word and its hint. Players
+// hold links, plans and hints for these towns, so if one differs, mend the change and not the file.
+const published_towns: Str = embed "golden/towns.txt"
+
+test "every place keeps its name, its words and its hints" {
+  set_time_limit(120s)
+  places = Scale.all.flat_map(scale => scale.places())
+  expect places.size == published_towns.lines().size
+  for index, line in published_towns.lines() {
+    place = places[index]
+    town = Town(place)
+    houses = town.solution.houses()
+    moves = houses.map(house => "{town.solution.name_of(house)}>{dream(town, house)}")
+    expect "{place.code()} {place.name()}: {moves.join(" ")}" == line
+  }
+}
+
+// The test above runs as native code, and this one runs the JavaScript that players get.
+test "the page shows the published words and hints, in the last town of each size" with test_tabs {
+  line = published_towns.lines()[each(59, 119, 179, 239)]
+  code = line.cut(' ').0
+  tab = open_blank_tab()
+  all_hints = `{"dreamers":[0,1,2,3,4,5,6,7,8,9,10]}`
+  tab.store(:local, "journal", `{"entries":{"` + code + `":` + all_hints + `}}`)
+  tab.visit("/?town={code}")
+
+  (words, hints) = (tab.texts(css(".morning-word")), tab.texts(css(".dream")))
+  moves = List.filled_by(words.size, house => "{words[house]}>{hints[house]}")
+  expect "{code} {tab.texts(css("hgroup h2"))[0]}: {moves.join(" ")}" == line
 }
 
 test "a trade is plain only if nobody else changes rooms" {
