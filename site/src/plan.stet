@@ -7,7 +7,7 @@ import ./dictionary { Letter, Word, spelled }
 pub data Van is Json { from: Size, leaver: Size, to: Size, gap: Size }
 
 pub type Plan { pub readonly words: List<Word>, pub readonly vans: List<Van> }
-  claim every van in @vans { is_possible(van, @words) }
+  claim every van in @vans { keeps_the_rules(van, @words) }
   // No house sends two letters, or takes in two.
   claim every later in 0..@vans.size {
     every earlier in 0..later {
@@ -16,7 +16,32 @@ pub type Plan { pub readonly words: List<Word>, pub readonly vans: List<Van> }
   }
 
 // A van has to carry a letter that's there, to a gap in a different house.
+pub spec fn keeps_the_rules(van: Van, words: [Word]) -> Bool {
+  origin = words.get(van.from) else return false
+  destination = words.get(van.to) else return false
+  van.from != van.to and van.leaver < origin.size and van.gap <= destination.size
+}
+
+// Two vans can't both drive if they leave the same house, or go to the same house.
+pub spec fn clash(a: Van, b: Van) -> Bool { a.from == b.from or a.to == b.to }
+
+// The vans of a plan once one more has been asked for.
+pub spec fn after_booking(vans: [Van], van: Van, words: [Word]) -> [Van] {
+  if keeps_the_rules(van, words) {
+    vans.filter(other => not clash(other, van)) + [van]
+  } else {
+    vans
+  }
+}
+
+// None of these bookings would cancel the van.
+pub spec fn outlasts(van: Van, bookings: [Van], words: [Word]) -> Bool {
+  every other in bookings { not (keeps_the_rules(other, words) and clash(van, other)) }
+}
+
 fn is_possible(van: Van, words: [Word]) -> Bool {
+  claim result == keeps_the_rules(van, words)
+
   van.from < words.size
     and van.to < words.size
     and van.from != van.to
@@ -34,6 +59,7 @@ pub fn Plan.new(take words: List<Word>) -> Plan {
 // isn't possible is ignored.
 pub fn Plan.book(edit self, van: Van) {
   claim @words == old @words
+  claim @vans == after_booking(old @vans, van, @words)
   claim if is_possible(van, @words) { @vans.has(van) } else { @vans == old @vans }
   claim every other in old @vans {
     if other.from != van.from and other.to != van.to { @vans.has(other) }
@@ -46,11 +72,39 @@ pub fn Plan.book(edit self, van: Van) {
   @vans.push(van)
 }
 
+// Books each van in turn. The page books, previews and loads all its vans through this.
 pub fn Plan.with_vans(self, vans: [Van]) -> Plan {
   claim result.words == @words
+  claim if vans is [van] { result.vans == after_booking(@vans, van, @words) }
+
+  // A van is lost only to a later one that clashes with it, and none is made up.
+  claim every van in @vans {
+    if outlasts(van, vans, @words) { result.vans.has(van) }
+  }
+
+  claim every at, van in vans {
+    if keeps_the_rules(van, @words) and outlasts(van, vans[at + 1..], @words) {
+      result.vans.has(van)
+    }
+  }
+
+  claim every van in result.vans { @vans.has(van) or vans.has(van) }
+
+  // A plan that was saved loads just as it was.
+  claim every saved: Plan {
+    if @vans.is_empty() and saved.words == @words and saved.vans == vans { result == saved }
+  }
 
   var booked = self
-  for van in vans { booked.book(van) }
+  for at, van in vans {
+    invariant every saved: Plan {
+      if @vans.is_empty() and saved.words == @words and saved.vans == vans {
+        booked.vans == vans[..at]
+      }
+    }
+
+    booked.book(van)
+  }
 
   booked
 }
@@ -65,12 +119,14 @@ pub fn Plan.cancel(edit self, house: Size) {
 
 pub fn Plan.van_from(self, house: Int) -> Van? {
   claim every van in @vans { (result == van) == (van.from == house) }
+  claim if result is some(van) { @vans.has(van) }
 
   @vans.first_where(van => van.from == house)
 }
 
 pub fn Plan.van_to(self, house: Int) -> Van? {
   claim every van in @vans { (result == van) == (van.to == house) }
+  claim if result is some(van) { @vans.has(van) }
 
   @vans.first_where(van => van.to == house)
 }
