@@ -1,18 +1,35 @@
 // What a plan comes to: the word in each house by nightfall, and whether the town is won.
 import ./dictionary { Word, is_word }
-import ./household { after_move }
+import ./household { after_move, as_picked }
 import ./plan { Plan }
 
 pub type Outlook = unplanned | only_sending | only_taking | same_word | not_a_word | new_word
 
+pub spec fn sends(plan: Plan, house: Int) -> Bool { plan.vans.any(van => van.from == house) }
+
+pub spec fn takes_in(plan: Plan, house: Int) -> Bool { plan.vans.any(van => van.to == house) }
+
 // This is none until the house both sends a letter and takes one in.
 pub fn evening_word(plan: Plan, house: Int) -> Word? {
+  claim (result is not none) == (sends(plan, house) and takes_in(plan, house))
+  claim every leaving in plan.vans {
+    every arriving in plan.vans {
+      if leaving.from == house and arriving.to == house {
+        newcomer = plan.words[arriving.from][arriving.leaver]
+        result == some(as_picked(plan.words[house], leaving.leaver, newcomer, arriving.gap))
+      }
+    }
+  }
+
   leaving = try plan.van_from(house)
   arriving = try plan.van_to(house)
   after_move(plan.words[house], leaving.leaver, plan.cargo(arriving), arriving.gap)
 }
 
 pub fn outlook(plan: Plan, house: Int) -> Outlook {
+  // The sign on the door promises a new word just when the house will light up.
+  claim (result == :new_word) == has_moved_well(plan, house)
+
   match evening_word(plan, house) {
     some(word) if word == plan.words[house] => :same_word
     some(word) if is_word(word) => :new_word
@@ -30,7 +47,7 @@ pub spec fn has_moved_well(plan: Plan, house: Int) -> Bool {
     any arriving in plan.vans {
       leaving.from == house and arriving.to == house and {
         newcomer = plan.words[arriving.from][arriving.leaver]
-        word = after_move(plan.words[house], leaving.leaver, newcomer, arriving.gap)
+        word = as_picked(plan.words[house], leaving.leaver, newcomer, arriving.gap)
         is_word(word) and word != plan.words[house]
       }
     }
