@@ -1,6 +1,6 @@
 // What a plan comes to: the word in each house by nightfall, and whether the town is won.
-import ./dictionary { Word, is_word }
-import ./household { after_move, as_picked }
+import ./dictionary { Letter, Word, is_word }
+import ./household { after_move, as_picked, without }
 import ./plan { Plan }
 
 pub type Outlook = unplanned | only_sending | only_taking | same_word | not_a_word | new_word
@@ -8,6 +8,21 @@ pub type Outlook = unplanned | only_sending | only_taking | same_word | not_a_wo
 pub spec fn sends(plan: Plan, house: Int) -> Bool { plan.vans.any(van => van.from == house) }
 
 pub spec fn takes_in(plan: Plan, house: Int) -> Bool { plan.vans.any(van => van.to == house) }
+
+// What the vans that are booked so far make of a house's word.
+pub spec fn word_by_now(plan: Plan, house: Int) -> [Letter] {
+  word = plan.words.get(house) else return []
+  match (plan.van_from(house), plan.van_to(house)) {
+    (none, none) => word
+    (some(leaving), none) => without(word, leaving.leaver)
+    (none, some(arriving)) => {
+      word[..arriving.gap] + [plan.words[arriving.from][arriving.leaver]] + word[arriving.gap..]
+    }
+    (some(leaving), some(arriving)) => {
+      as_picked(word, leaving.leaver, plan.words[arriving.from][arriving.leaver], arriving.gap)
+    }
+  }
+}
 
 // This is none until the house both sends a letter and takes one in.
 pub fn evening_word(plan: Plan, house: Int) -> Word? {

@@ -1,6 +1,7 @@
 // Who is at each window of a house, and where a newcomer could squeeze in. Each x is measured from
 // the middle of the house.
 import ./dictionary { Letter, Word }
+import ./nightfall { evening_word, word_by_now }
 import ./plan { Plan }
 import ./streets { lot_width }
 
@@ -24,20 +25,39 @@ pub table wall_width(word_size: Int) -> F64 {
   else => 228.0
 }
 
+spec fn is_real(tenant: Tenant, plan: Plan) -> Bool {
+  tenant.home < plan.words.size and tenant.position < plan.words[tenant.home].size
+}
+
 // Those who stay and the one who's coming, from left to right.
-pub fn rooms_in(plan: Plan, house: Size) -> List<Room> {
-  word_size = plan.words[house].size
-  var tenants = List.filled_by(word_size, position => Tenant { home: house, position })
+fn tenants_in(plan: Plan, house: Size) -> List<Tenant> {
+  require house < plan.words.size
+
+  claim every tenant in result { is_real(tenant, plan) }
+  claim result.size == word_by_now(plan, house).size
+  claim every at, tenant in result { tenant.letter(plan) == word_by_now(plan, house)[at] }
+
+  var tenants = List.filled_by(plan.words[house].size, position => Tenant { home: house, position })
   if plan.van_to(house) is some(van) {
     tenants.insert(van.gap, Tenant { home: van.from, position: van.leaver })
   }
 
   if plan.van_from(house) is some(van) {
-    tenants.retain(tenant => tenant != Tenant { home: house, position: van.leaver })
+    leaver = Tenant { home: house, position: van.leaver }
+    _ = tenants.remove(tenants.find(leaver) else panic("a van carries a letter that's there"))
   }
 
+  tenants
+}
+
+pub fn rooms_in(plan: Plan, house: Size) -> List<Room> {
+  require house < plan.words.size
+
+  claim result.map(room => room.tenant.letter(plan)) == word_by_now(plan, house)
+
+  tenants = tenants_in(plan, house)
   count = F64(tenants.size)
-  width = min(widest_room, (wall_width(word_size) - 12.0) / count)
+  width = min(widest_room, (wall_width(plan.words[house].size) - 12.0) / count)
   List.filled_by(tenants.size, index => {
     Room { tenant: tenants[index], x: (F64(index) - (count - 1.0) / 2.0) * width, width }
   })
@@ -45,11 +65,27 @@ pub fn rooms_in(plan: Plan, house: Size) -> List<Room> {
 
 // What the windows spell so far, which may be a letter short or a letter over.
 pub fn word_so_far(plan: Plan, house: Size) -> Word {
+  require house < plan.words.size
+
+  claim result == word_by_now(plan, house)
+
+  // Once a house has both its vans, the player reads the very word that's judged.
+  claim if evening_word(plan, house) is some(judged) { result == judged }
+
   rooms_in(plan, house).map(room => room.tenant.letter(plan))
 }
 
 // The gaps are among those who stay, since a second newcomer takes the place of the first.
 pub fn gaps_in(plan: Plan, house: Size) -> List<Gap> {
+  require house < plan.words.size
+
+  // Each gap is numbered for the letter on its right, and reaches as far as that letter's window.
+  spec stayers = rooms_in(plan, house).filter(room => room.tenant.home == house)
+  claim result.size == stayers.size + 1 and result[stayers.size].number == plan.words[house].size
+  claim every at, room in stayers {
+    result[at].number == room.tenant.position and identical(result[at].right, room.x)
+  }
+
   rooms = rooms_in(plan, house)
   var gaps = List<Gap>()
   var open = Gap {

@@ -18,6 +18,18 @@ test "the windows spell the word that's judged" (leaver: Position, gap: GapNumbe
   expect evening_word(plan, 0) == word_so_far(plan, 0)
 }
 
+test "in a house of any size, a newcomer is drawn and judged in the gap that was picked" {
+  (house, leaver) = (each(0, 1, 2), each(0..5))
+  leaving = plan_of("CAT JUMP BRICK *", [van(house, leaver, 3, 0)])
+  stayers = spelled(word_so_far(leaving, house))
+  for nth, gap in gaps_in(leaving, house) {
+    plan = leaving.with_vans([van(3, 0, house, gap.number)])
+    drawn = word_so_far(plan, house)
+    expect spelled(drawn) == "{stayers[..nth]}*{stayers[nth..]}"
+    if not leaving.vans.is_empty() { expect evening_word(plan, house) == drawn }
+  }
+}
+
 test "the gaps cover the lot, and there's only one where the leaver was" {
   gaps = gaps_in(plan_of("CAT DOG", [van(0, 1, 1, 2)]), 0)
   expect gaps.map(gap => (gap.number, gap.left, gap.right))
