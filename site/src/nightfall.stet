@@ -1,7 +1,9 @@
 // What a plan comes to: the word in each house by nightfall, and whether the town is won.
 import ./dictionary { Letter, Word, is_word }
 import ./household { after_move, as_picked, without }
-import ./plan { Plan }
+import ./plan { Plan, Van }
+
+part proofs/nightfall
 
 pub type Outlook = unplanned | only_sending | only_taking | same_word | not_a_word | new_word
 
@@ -27,6 +29,7 @@ pub spec fn word_by_now(plan: Plan, house: Int) -> [Letter] {
 // This is none until the house both sends a letter and takes one in.
 pub fn evening_word(plan: Plan, house: Int) -> Word? {
   claim (result is not none) == (sends(plan, house) and takes_in(plan, house))
+  claim if result is some(word) { word == word_by_now(plan, house) }
   claim every leaving in plan.vans {
     every arriving in plan.vans {
       if leaving.from == house and arriving.to == house {
@@ -92,4 +95,18 @@ pub fn wins(plan: Plan) -> Bool {
   claim if result { is_complete(plan) }
 
   plan.houses().all(house => lights_up(plan, house))
+}
+
+// No letter is lost or made up on the way, whether or not the plan is complete.
+pub proof fn town_keeps_its_letters(plan: Plan) {
+  spec houses = range_list(0, plan.words.size)
+  spec letters_now = houses.flat_map(house => word_by_now(plan, house))
+  spec morning_letters = plan.words.flat_map(word => word)
+  claim is_permutation(letters_now, morning_letters)
+
+  prove every letter: Letter {
+    letters_now.count_of(letter) == morning_letters.count_of(letter)
+  } by {
+    first_houses_balance(plan, plan.words.size, letter)
+  }
 }
