@@ -32,3 +32,17 @@ test "the convoys have each van exactly once" (trips: List<(House, House)>) {
 
   expect found.sorted() == plan.vans.map(booked => (booked.from, booked.to)).sorted()
 }
+
+// Five houses can be put in a ring in 4 × 3 × 2 ways.
+test "of all the ways to link five houses, just 24 are grand loops" {
+  var grand_loops = 0
+  for way in 0..3125 {
+    trips = List.filled_by(5, from => (House(from), House(way / Int(5).pow(from) % 5)))
+    plan = linking(trips)
+    is_listed = convoys_in(plan) is [convoy] and convoy.is_loop and convoy.van_count() == 5
+    expect is_grand_loop(plan) == is_listed
+    if is_listed { grand_loops += 1 }
+  }
+
+  expect grand_loops == 24
+}

@@ -1,6 +1,6 @@
 // What the browser remembers about each town.
 import json { Json }
-import ./convoys { is_grand_loop }
+import ./convoys { is_grand_loop, is_one_loop }
 import ./nightfall { wins }
 import ./places { Place, Scale }
 import ./plan { Plan, Van }
@@ -17,6 +17,7 @@ pub data Journal is Json { entries: Map<Text, Entry> = Map(), last_visited: Text
 
 pub fn award_for(plan: Plan) -> Award {
   claim (result != :nothing) == wins(plan)
+  claim (result == :grand_loop) == (wins(plan) and is_one_loop(plan))
 
   if not wins(plan) { :nothing } else if is_grand_loop(plan) { :grand_loop } else { :lights_on }
 }
