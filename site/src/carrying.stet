@@ -33,6 +33,12 @@ task scroll_along {
   }
 }
 
+// A letter that's only pressed isn't in the hand yet, but would be once the pointer moved.
+pub fn call_off() {
+  @drag.stop()
+  abandon()
+}
+
 fn follow() {
   box = page.rect("#map-bounds") else return
   bounds = screen.layout.bounds()

@@ -1,5 +1,5 @@
 import test_tabs { BrowserTab, css, open_tab, wait }
-import ./playing { is_holding, windows }
+import ./playing { is_holding, plan_a_win, windows }
 
 with test_tabs
 
@@ -86,4 +86,34 @@ test "a finger can drag a letter past one house to another, unless it's interrup
   }
 
   expect not is_holding(tab)
+}
+
+test "a letter that was pressed before the bell can't be dragged after it" {
+  tab = open_tab("/")
+  tab.set_frame_rate(4)
+  plan_a_win(tab)
+  tab.point_at(map(), 696.0, 86.0)
+  tab.pointer_down()
+  tab.press("b")
+  tab.point_at(map(), 560.0, 200.0)
+  tab.point_at(map(), 390.0, 300.0)
+
+  // The newcomers are still in their vans.
+  expect tab.count(css("main.moving")) == 1 and windows(tab) == ["AD", "AL", "IN"]
+  tab.pointer_up()
+  wait(5s)
+  expect windows(tab) == ["SAD", "ALL", "PIN"] and tab.count(css(".lit")) == 3
+}
+
+test "a letter that was pressed in one town can't be dragged in the next" {
+  tab = open_tab("/?town=hamlet-2")
+  tab.click("Towns")
+  tab.click("1, Vowel End, not begun")
+  tab.point_at(map(), 650.0, 86.0)
+  tab.pointer_down()
+  tab.back()
+  tab.point_at(map(), 560.0, 200.0)
+  tab.point_at(map(), 390.0, 300.0)
+  tab.pointer_up()
+  expect windows(tab) == ["MIX", "RUB", "FAT"] and not is_holding(tab)
 }

@@ -1,7 +1,7 @@
 // The time of day. The player plans in the morning, and the bell sends the vans off until
 // nightfall.
+import ./carrying
 import ./game
-import ./hand
 import ./nightfall { is_complete, lights_up, wins }
 import ./sound
 
@@ -26,7 +26,7 @@ pub action ring_bell() {
   skip if running
 
   if not @can_ring { return }
-  hand.put_back()
+  carrying.call_off()
   @hour = :moving
   sound.tower_bell()
   if not Window.matches_media("(prefers-reduced-motion: reduce)") { await drive() }
@@ -51,7 +51,7 @@ fn drive() {
 
 pub fn return_to_morning() {
   ring_bell.stop()
-  hand.put_back()
+  carrying.call_off()
   @hour = :morning
   @share_driven = 0.0
 }

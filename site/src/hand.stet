@@ -1,5 +1,6 @@
 // The letter that the player has picked up, and where they're thinking of putting it.
 import widgets/toasts
+import ./day
 import ./game
 import ./plan { Van }
 import ./rooms { Tenant }
@@ -9,6 +10,9 @@ pub data Aim { house: Size, gap: Size }
 
 pub var held: Tenant? = none
 pub var aim: Aim? = none
+
+// The hand is empty once the bell has rung.
+tested claim @held is none or day.hour == :morning
 
 live proposed_van: Van? = if @held is some(tenant) { @aim?.van_for(tenant) } else { none }
 
