@@ -2,37 +2,37 @@
 // nightfall.
 import ./carrying
 import ./game
-import ./nightfall { is_complete, lights_up, wins }
 import ./sound
-
-pub type Hour = morning | moving | night
 
 // The sunset in night.css and scenery.css takes this long too.
 const drive_milliseconds = 4200.0
 pub const milliseconds_between_lights = 150
 
-pub var hour = Hour.morning
-
 // How much of its route every van has driven, from 0 to 1.
 pub var share_driven = 0.0
 
-pub live can_ring = @hour == :morning and is_complete(game.plan)
-pub live is_won = @hour == :night and wins(game.plan)
+pub live hour = game.today.hour
+pub live can_ring = game.today.can_ring()
+pub live is_won = game.today.is_won()
+pub live lit_houses = game.today.lit_houses()
 
-pub live lit_houses =
-  game.plan.houses().filter(house => @hour == :night and lights_up(game.plan, house))
+// The vans wait at home all morning, and have all arrived by night.
+tested claim match @hour {
+  :morning => @share_driven == 0.0 and not ring_bell.running
+  :moving => ring_bell.running
+  :night => @share_driven == 1.0
+}
 
 pub action ring_bell() {
   skip if running
 
   if not @can_ring { return }
   carrying.call_off()
-  @hour = :moving
+  game.send_vans()
   sound.tower_bell()
   if not Window.matches_media("(prefers-reduced-motion: reduce)") { await drive() }
   @share_driven = 1.0
-  @hour = :night
-  game.record_award()
+  game.fall_night()
   for house in @lit_houses {
     sound.doorbell(house, delay_seconds: F64(house * milliseconds_between_lights) / 1000.0)
   }
@@ -50,15 +50,14 @@ fn drive() {
 }
 
 pub fn return_to_morning() {
-  ring_bell.stop()
   carrying.call_off()
-  @hour = :morning
-  @share_driven = 0.0
+  game.return_to_morning()
 }
 
-// Another tab can change the plan after the bell has rung here.
-task start_over_with_new_plan {
-  restart on game.plan
+// This is a task because another tab can bring the morning back too, by changing the plan.
+task park_vans {
+  run while @hour == :morning
 
-  if @hour != :morning { return_to_morning() }
+  ring_bell.stop()
+  @share_driven = 0.0
 }

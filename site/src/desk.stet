@@ -24,7 +24,7 @@ pub view Desk() {
 view PlanningButtons() {
   // A letter that's still in the hand would hide what these buttons did.
   <fieldset class="tools" disabled={day.hour != :morning} on.click={hand.put_back()}>
-    <button disabled={not game.history.can_undo()} on.click={game.step_back()}>
+    <button disabled={not game.today.can_step_back()} on.click={game.step_back()}>
       <Icon name={icons.undo_2}/>"Undo"
     </button>
     <button disabled={game.plan.vans.is_empty()} on.click={game.clear()}>

@@ -1,26 +1,22 @@
 // The town that's being played, and the player's plan for it. Each change is saved at once.
 import router
 import storage
-import extra/undo
 import widgets/toasts
 import ./hints { dream, next_dreamer }
 import ./journal { Journal, award_for }
 import ./places { Place, first_place }
-import ./plan { Plan, Van }
-import ./town { Town }
+import ./plan { Van }
+import ./visit { Visit }
 
 live slot = storage.slot("journal", Journal {}, on.outside_change: follow_other_tab())
 
 pub live saved = @slot.value
 
-pub var place = linked_place() else Place.from_code(@saved.last_visited) else first_place
-pub var history = undo.History<List<Van>>.new()
-var vans = @saved.entry(@place).vans
+pub var today = visit_to(linked_place() else Place.from_code(@saved.last_visited) else first_place)
 
-pub live town = Town(@place)
-
-// Saved vans are booked like any others, so a damaged save can't break the rules.
-pub live plan = Plan(@town.solution.words).with_vans(@vans)
+pub live place = @today.place
+pub live town = @today.town
+pub live plan = @today.plan
 
 pub live dreamers = @saved.entry(@place).dreamers
 pub live next_hint = next_dreamer(@town, @plan, @dreamers)
@@ -29,25 +25,27 @@ pub fn linked_place() -> Place? { Place.from_code(try router.query("town")) }
 
 pub fn open(destination: Place) {
   @slot.change(it => it.last_visited = destination.code())
-  if destination == @place { return }
-  @place = destination
-  load_vans()
+  if destination != @place { @today = visit_to(destination) }
 }
 
 pub fn book(van: Van) {
-  if not @plan.vans.has(van) { change_to(@plan.with_vans([van]).vans) }
+  @today.book(van)
+  save_vans()
 }
 
 pub fn cancel(house: Size) {
-  var changed = copy @plan
-  changed.cancel(house)
-  change_to(changed.vans)
+  @today.cancel(house)
+  save_vans()
 }
 
-pub fn clear() { change_to([]) }
+pub fn clear() {
+  @today.clear()
+  save_vans()
+}
 
 pub fn step_back() {
-  if @history.undo(edit @vans) { save_vans() }
+  @today.step_back()
+  save_vans()
 }
 
 pub fn give_hint() {
@@ -56,27 +54,21 @@ pub fn give_hint() {
   toasts.show("In one plan that works, {@plan.name_of(house)} becomes {dream(@town, house)}.")
 }
 
-pub fn record_award() {
+pub fn send_vans() { @today.ring_bell() }
+
+pub fn fall_night() {
+  @today.fall_night()
   (here, award) = (@place, award_for(@plan))
   @slot.change(it => it.update(here, entry => entry.grant(award)))
 }
 
-fn change_to(take changed: List<Van>) {
-  @history.record(@plan.vans)
-  @vans = changed
-  save_vans()
-}
+pub fn return_to_morning() { @today.return_to_morning() }
+
+fn visit_to(destination: Place) -> Visit { Visit(destination, @saved.entry(destination).vans) }
 
 fn save_vans() {
-  (here, booked) = (@place, @vans)
+  (here, booked) = (@place, @plan.vans)
   @slot.change(it => it.update(here, entry => entry.vans = booked))
 }
 
-fn load_vans() {
-  @vans = @saved.entry(@place).vans
-  @history.clear()
-}
-
-fn follow_other_tab() {
-  if @saved.entry(@place).vans != @vans { load_vans() }
-}
+fn follow_other_tab() { @today.follow_saved(@saved.entry(@place).vans) }

@@ -1,0 +1,130 @@
+// A day in one town: the player's plan for it, the steps that can be undone, and the hour.
+import extra/undo
+import ./nightfall { has_moved_well, is_complete, lights_up, wins }
+import ./places { Place }
+import ./plan { Plan, Van, after_booking }
+import ./town { Town }
+
+pub type Hour = morning | moving | night
+
+pub type Visit {
+  pub readonly place: Place,
+  pub readonly town: Town,
+  pub readonly plan: Plan,
+  pub readonly hour: Hour,
+  history: undo.History<List<Van>>,
+}
+  // The plan is always one for this place's own town.
+  claim @town == Town(@place) and @plan.words == @town.solution.words
+  // The vans never set off until every house sends a letter and takes one in.
+  claim @hour == :morning or is_complete(@plan)
+  claim every method { @place == old @place }
+  // Nothing that the player does changes the plan once the bell has rung.
+  claim every method except [follow_saved] {
+    if old @hour != :morning { @plan == old @plan }
+  }
+  // Only the bell ends the morning, and night only follows the drive.
+  claim every method except [ring_bell, fall_night] { @hour == old @hour or @hour == :morning }
+
+// Saved vans are booked like any others, so a damaged save can't break the rules.
+pub fn Visit.new(place: Place, saved: [Van]) -> Visit {
+  claim result.place == place and result.hour == :morning
+  claim result.plan == Plan(result.plan.words).with_vans(saved)
+
+  town = Town(place)
+  plan = Plan(town.solution.words).with_vans(saved)
+  Visit { place, town, plan, hour: :morning, history: undo.History<List<Van>>.new() }
+}
+
+pub fn Visit.book(edit self, van: Van) {
+  claim if old @hour == :morning and not (old @plan).vans.has(van) {
+    @plan.vans == after_booking((old @plan).vans, van, @plan.words)
+  } else {
+    @plan == old @plan
+  }
+
+  if not @plan.vans.has(van) { @change_to(@plan.with_vans([van])) }
+}
+
+pub fn Visit.cancel(edit self, house: Size) {
+  claim if old @hour == :morning {
+    @plan.vans == (old @plan).vans.filter(van => van.from != house)
+  }
+
+  var changed = copy @plan
+  changed.cancel(house)
+  @change_to(changed)
+}
+
+pub fn Visit.clear(edit self) {
+  claim if old @hour == :morning { @plan.vans.is_empty() }
+
+  @change_to(Plan(@plan.words))
+}
+
+fn Visit.change_to(edit self, take changed: Plan) {
+  proved require changed.words == @plan.words
+  claim if old @hour == :morning { @plan == changed }
+
+  if @hour != :morning { return }
+  @history.record(@plan.vans)
+  @plan = changed
+}
+
+pub fn Visit.can_step_back(self) -> Bool { @history.can_undo() }
+
+pub fn Visit.step_back(edit self) {
+  var vans = copy @plan.vans
+  if @hour == :morning and @history.undo(edit vans) { @plan = Plan(@plan.words).with_vans(vans) }
+}
+
+// Takes up the plan that another tab has saved. If that's a different one, the move is called off.
+pub fn Visit.follow_saved(edit self, saved: [Van]) {
+  claim @plan == Plan((old @plan).words).with_vans(saved)
+  claim if @plan == old @plan { identical(self, old self) } else { @hour == :morning }
+
+  loaded = Plan(@plan.words).with_vans(saved)
+  if loaded == @plan { return }
+  (@plan, @hour) = (loaded, :morning)
+
+  // Undo would otherwise erase the other tab's work.
+  @history.clear()
+}
+
+pub fn Visit.can_ring(self) -> Bool { @hour == :morning and is_complete(@plan) }
+
+pub fn Visit.ring_bell(edit self) {
+  claim @plan == old @plan
+  claim @hour == if old @hour == :morning and is_complete(@plan) { :moving } else { old @hour }
+
+  if @can_ring() { @hour = :moving }
+}
+
+pub fn Visit.fall_night(edit self) {
+  claim @plan == old @plan
+  claim @hour == if old @hour == :morning { :morning } else { :night }
+
+  if @hour == :moving { @hour = :night }
+}
+
+pub fn Visit.return_to_morning(edit self) {
+  claim @hour == :morning and @plan == old @plan
+
+  @hour = :morning
+}
+
+pub fn Visit.lit_houses(self) -> List<Size> {
+  // Lights are on only at night, and then in just the houses that have earned them.
+  claim every house: Size {
+    result.has(house) == (@hour == :night and has_moved_well(@plan, house))
+  }
+
+  @plan.houses().filter(house => @hour == :night and lights_up(@plan, house))
+}
+
+pub fn Visit.is_won(self) -> Bool {
+  claim result
+    == (@hour == :night and every house in 0..@plan.words.size { has_moved_well(@plan, house) })
+
+  @hour == :night and wins(@plan)
+}

@@ -1,0 +1,69 @@
+import ./helpers { van }
+import ./places { first_place }
+
+// LAD, PAL and SIN become SAD, ALL and PIN.
+const winning_vans: List<Van> = [van(0, 0, 1, 3), van(1, 0, 2, 0), van(2, 0, 0, 0)]
+
+test "the lights wait for the bell and then for night, and go out in the morning" {
+  var today = Visit(first_place, winning_vans)
+  today.fall_night()
+  expect today.hour == :morning and today.lit_houses().is_empty()
+  today.ring_bell()
+  expect today.hour == :moving and today.lit_houses().is_empty() and not today.is_won()
+  today.fall_night()
+  expect today.lit_houses() == [0, 1, 2] and today.is_won()
+  today.return_to_morning()
+  expect today.lit_houses().is_empty() and today.can_ring()
+}
+
+type House = Int where 0 <= it <= 2
+type Step = book(House) | cancel(House) | clear | undo | ring | dusk | dawn | other_tab(House)
+
+// These vans never clash, so the model needs no rule for that, and three make a complete plan.
+test "a visit agrees with a plain stack of plans" (steps: List<Step>) {
+  var today = Visit(first_place, winning_vans)
+  var plans: List<List<Van>> = [winning_vans], hour = Hour.morning
+  for step in steps {
+    vans = copy plans[plans.size - 1]
+    var changed: List<Van>? = none
+    match step {
+      :book(house) => {
+        today.book(winning_vans[house])
+        if not vans.has(winning_vans[house]) { changed = vans + [winning_vans[house]] }
+      }
+      :cancel(house) => {
+        today.cancel(house)
+        changed = vans.filter(booked => booked.from != house)
+      }
+      :clear => {
+        today.clear()
+        changed = List<Van>()
+      }
+      :undo => {
+        today.step_back()
+        if hour == :morning and plans.size > 1 { _ = plans.pop() }
+      }
+      :ring => {
+        today.ring_bell()
+        if hour == :morning and vans.size == 3 { hour = :moving }
+      }
+      :dusk => {
+        today.fall_night()
+        if hour == :moving { hour = :night }
+      }
+      :dawn => {
+        today.return_to_morning()
+        hour = :morning
+      }
+      :other_tab(dropped) => {
+        saved = winning_vans[dropped..].list()
+        today.follow_saved(saved)
+        if saved != vans { (plans, hour) = ([saved], :morning) }
+      }
+    }
+
+    if hour == :morning and changed is some(next) { plans.push(next) }
+    expect today.plan.vans == plans[plans.size - 1] and today.hour == hour
+    expect today.can_step_back() == (plans.size > 1)
+  }
+}
