@@ -3,16 +3,17 @@ import router
 import storage
 import widgets/toasts
 import ./hints { dream, next_dreamer }
-import ./journal { Journal, award_for }
+import ./journal { Journal }
 import ./places { Place, first_place }
 import ./plan { Van }
 import ./visit { Visit }
 
-live slot = storage.slot("journal", Journal {}, on.outside_change: follow_other_tab())
+live slot = storage.slot("journal", Journal(), on.outside_change: follow_other_tab())
 
 pub live saved = @slot.value
 
-pub var today = visit_to(linked_place() else Place.from_code(@saved.last_visited) else first_place)
+pub var today =
+  @saved.resume(linked_place() else Place.from_code(@saved.last_visited) else first_place)
 
 pub live place = @today.place
 pub live town = @today.town
@@ -24,8 +25,8 @@ pub live next_hint = next_dreamer(@town, @plan, @dreamers)
 pub fn linked_place() -> Place? { Place.from_code(try router.query("town")) }
 
 pub fn open(destination: Place) {
-  @slot.change(it => it.last_visited = destination.code())
-  if destination != @place { @today = visit_to(destination) }
+  @slot.change(it => it.record_arrival(destination))
+  if destination != @place { @today = @saved.resume(destination) }
 }
 
 pub fn book(van: Van) {
@@ -50,7 +51,7 @@ pub fn step_back() {
 
 pub fn give_hint() {
   (here, some(house)) = (@place, @next_hint) else return
-  @slot.change(it => it.update(here, entry => entry.dreamers.push(house)))
+  @slot.change(it => it.record_hint(here, house))
   toasts.show("In one plan that works, {@plan.name_of(house)} becomes {dream(@town, house)}.")
 }
 
@@ -58,17 +59,15 @@ pub fn send_vans() { @today.ring_bell() }
 
 pub fn fall_night() {
   @today.fall_night()
-  (here, award) = (@place, award_for(@plan))
-  @slot.change(it => it.update(here, entry => entry.grant(award)))
+  tonight = @today
+  @slot.change(it => it.record_award(tonight))
 }
 
 pub fn return_to_morning() { @today.return_to_morning() }
 
-fn visit_to(destination: Place) -> Visit { Visit(destination, @saved.entry(destination).vans) }
-
 fn save_vans() {
-  (here, booked) = (@place, @plan.vans)
-  @slot.change(it => it.update(here, entry => entry.vans = booked))
+  planned = @today
+  @slot.change(it => it.record_plan(planned))
 }
 
 fn follow_other_tab() { @today.follow_saved(@saved.entry(@place).vans) }

@@ -4,6 +4,8 @@ import ./convoys { is_grand_loop, is_one_loop }
 import ./nightfall { wins }
 import ./places { Place, Scale }
 import ./plan { Plan, Van }
+import ./town { Town }
+import ./visit { Visit }
 
 // These go from worst to best.
 pub type Award = nothing | lights_on | grand_loop
@@ -13,7 +15,19 @@ Award is Json
 pub data Entry is Json { vans: List<Van> = [], dreamers: List<Size> = [], award: Award = :nothing }
 
 // Places are saved by their codes.
-pub data Journal is Json { entries: Map<Text, Entry> = Map(), last_visited: Text = "" }
+pub type Journal { entries: Map<Text, Entry> = Map(), pub readonly last_visited: Text = "" }
+  // There's no other way to gain an award, or to lose one.
+  claim every method except [record_award] {
+    every place: Place { @entry(place).award == (old self).entry(place).award }
+  }
+
+pub Journal is Json
+
+pub fn Journal.new() -> Journal {
+  claim every place: Place { result.entry(place).award == :nothing }
+
+  Journal {}
+}
 
 pub fn award_for(plan: Plan) -> Award {
   claim (result != :nothing) == wins(plan)
@@ -22,7 +36,7 @@ pub fn award_for(plan: Plan) -> Award {
   if not wins(plan) { :nothing } else if is_grand_loop(plan) { :grand_loop } else { :lights_on }
 }
 
-pub fn Entry.grant(edit self, award: Award) {
+fn Entry.grant(edit self, award: Award) {
   // Playing a town again never takes an award away.
   claim Int(@award) == max(Int(old @award), Int(award))
 
@@ -31,8 +45,62 @@ pub fn Entry.grant(edit self, award: Award) {
 
 pub fn Journal.entry(self, place: Place) -> Entry { @entries.get(place.code()) else Entry {} }
 
-pub fn Journal.update(edit self, place: Place, change: fn(edit Entry)) {
-  change(edit @entries.get_or_insert(place.code(), Entry {}))
+pub spec fn agree_elsewhere(a: Journal, b: Journal, here: Place) -> Bool {
+  every other: Place { other == here or a.entry(other) == b.entry(other) }
+}
+
+pub fn Journal.record_arrival(edit self, place: Place) {
+  claim identical(@entries, old @entries)
+
+  @last_visited = place.code()
+}
+
+pub fn Journal.record_plan(edit self, today: Visit) {
+  claim @entry(today.place) == Entry { ..(old self).entry(today.place), vans: today.plan.vans }
+  claim agree_elsewhere(self, old self, today.place)
+
+  @entries.get_or_insert(today.place.code(), Entry {}).vans = today.plan.vans
+}
+
+pub fn Journal.record_hint(edit self, place: Place, house: Size) {
+  spec before = (old self).entry(place)
+  claim @entry(place).dreamers == before.dreamers + [house] and @entry(place).vans == before.vans
+  claim agree_elsewhere(self, old self, place)
+
+  @entries.get_or_insert(place.code(), Entry {}).dreamers.push(house)
+}
+
+pub fn Journal.record_award(edit self, today: Visit) {
+  spec before = (old self).entry(today.place)
+  claim if today.hour == :night {
+    Int(@entry(today.place).award) == max(Int(before.award), Int(award_for(today.plan)))
+  }
+
+  // An award is recorded only for a plan that has won, at night, and only in its own town.
+  claim if @entry(today.place).award != before.award {
+    today.hour == :night
+      and wins(today.plan)
+      and today.plan.words == Town(today.place).solution.words
+  }
+
+  claim agree_elsewhere(self, old self, today.place)
+  claim @entry(today.place) == Entry { ..before, award: @entry(today.place).award }
+
+  if today.hour != :night { return }
+  @entries.get_or_insert(today.place.code(), Entry {}).grant(award_for(today.plan))
+}
+
+pub fn Journal.resume(self, place: Place) -> Visit {
+  claim result.place == place and result.hour == :morning
+
+  // The plan that was recorded for a place is the one that comes back.
+  claim every saved: Plan {
+    if saved.words == result.plan.words and saved.vans == @entry(place).vans {
+      result.plan == saved
+    }
+  }
+
+  Visit(place, @entry(place).vans)
 }
 
 pub fn Journal.is_lit(self, place: Place) -> Bool { @entry(place).award != :nothing }

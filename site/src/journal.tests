@@ -1,4 +1,5 @@
 import ./helpers { plan_of, van }
+import ./places { first_place }
 
 test "separate loops light a town, and one loop does better" {
   swap = [van(0, 0, 1, 0), van(1, 0, 0, 0)]
@@ -12,8 +13,27 @@ test "the next town is the first that isn't lit, until there are none" {
   var played = Journal {}
   for place in Scale.city.places() {
     expect played.first_unlit(:city) == place
-    played.update(place, entry => entry.grant(:lights_on))
+    played.entries[place.code()] = Entry { award: :lights_on }
   }
 
   expect played.first_unlit(:city) is none
+}
+
+test "an award waits for night, stays in its town, and outlasts a worse night" {
+  var played = Journal(), today = Visit(first_place, Town(first_place).solution.vans)
+  today.ring_bell()
+  played.record_award(today)
+  expect not played.is_lit(first_place)
+  today.fall_night()
+  played.record_award(today)
+  expect Scale.all.flat_map(scale => scale.places()).filter(place => played.is_lit(place))
+    == [first_place]
+
+  // SIN becomes INP.
+  today.return_to_morning()
+  today.book(van(1, 0, 2, 3))
+  today.ring_bell()
+  today.fall_night()
+  played.record_award(today)
+  expect not today.is_won() and played.entry(first_place).award == :grand_loop
 }

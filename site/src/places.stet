@@ -41,3 +41,6 @@ pub fn Place.from_code(code: Str) -> Place? {
   (scale, some(number)) = code.cut('-') else return none
   Place { scale: try Scale.from_name(scale), number: try PlaceNumber.of(try number.to_int()) }
 }
+
+// A link opens the place that it was made for, and so no two places share a saved game.
+pub proof fn code_reads_back(place: Place) { claim Place.from_code(place.code()) == place }
