@@ -5,7 +5,17 @@ import ./game
 import ./keys
 import ./ledger { Ledger }
 import ./masthead { Masthead }
+import ./sound
 import ./town_map { TownMap }
+
+// Nothing is saved but by game.stet, which goes through the journal's methods, and the Mute button.
+claim never uses Storage.set except [
+  game.open,
+  game.save_vans,
+  game.give_hint,
+  game.fall_night,
+  sound.toggle,
+]
 
 view Page() {
   <main

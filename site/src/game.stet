@@ -5,7 +5,7 @@ import widgets/toasts
 import ./hints { dream, next_dreamer }
 import ./journal { Journal }
 import ./places { Place, first_place }
-import ./plan { Van }
+import ./plan { Plan, Van }
 import ./visit { Visit }
 
 live slot = storage.slot("journal", Journal(), on.outside_change: follow_other_tab())
@@ -21,6 +21,9 @@ pub live plan = @today.plan
 
 pub live dreamers = @saved.entry(@place).dreamers
 pub live next_hint = next_dreamer(@town, @plan, @dreamers)
+
+// The plan on the map is the one that a reload would bring back.
+tested claim @slot.has_failed or @plan == Plan(@plan.words).with_vans(@saved.entry(@place).vans)
 
 pub fn linked_place() -> Place? { Place.from_code(try router.query("town")) }
 

@@ -1,7 +1,34 @@
-import test_tabs { css, open_blank_tab, open_tab, wait }
-import ./playing { is_holding, plan_a_win, ring, send, windows }
+import json
+import test_tabs { BrowserTab, css, open_blank_tab, open_tab, wait }
+import ./places { Scale }
+import ./playing { is_holding, plan_a_win, ring, ring_and_wait, send, windows }
 
 with test_tabs
+
+// This is in the form that players' browsers already hold. The hamlet's plan wins by one loop, and
+// the village's by two.
+const two_winning_plans = `{"entries":{`
+  + `"hamlet-1":{"vans":[{"from":0,"leaver":0,"to":1,"gap":3},{"from":1,"leaver":0,"to":2,"gap":0},`
+  + `{"from":2,"leaver":0,"to":0,"gap":0}],"dreamers":[],"award":"nothing"},`
+  + `"village-1":{"vans":[{"from":4,"leaver":0,"to":3,"gap":4},{"from":3,"leaver":1,"to":4,"gap":2},`
+  + `{"from":1,"leaver":0,"to":0,"gap":2},{"from":0,"leaver":2,"to":2,"gap":3},`
+  + `{"from":2,"leaver":0,"to":1,"gap":3}],"dreamers":[],"award":"nothing"}},`
+  + `"last_visited":"hamlet-1"}`
+
+fn open_ready_to_win() -> BrowserTab {
+  tab = open_blank_tab()
+  tab.store(:local, "journal", two_winning_plans)
+  tab.visit("/")
+  tab
+}
+
+// This reads what's saved, and not what any tab has in mind.
+fn awards(tab: BrowserTab) -> List<Text> {
+  kept = json.try_decode<Journal>(tab.stored(:local, "journal") else "")
+    else panic("no journal is saved")
+  lit = Scale.all.flat_map(scale => scale.places()).filter(it => kept.is_lit(it))
+  lit.map(it => "{it.code()} {kept.entry(it).award.name}")
+}
 
 test "a link opens its town, and a bad link opens the town that was visited last" {
   tab = open_tab("/?town=village-1")
@@ -51,4 +78,49 @@ test "another tab's work on a different town disturbs nothing" {
   tab.click("S, letter 1 of SIN")
   send(open_tab("/?town=hamlet-2"), "M, letter 1 of MIX", "RUB into RUBM")
   expect windows(tab) == ["LAD", "AL", "SPIN"] and is_holding(tab) and tab.is_enabled("Undo")
+}
+
+test "two tabs whose vans drive at once each earn their own town's award, at nightfall" {
+  (hamlet, village) = (open_ready_to_win(), open_tab("/?town=village-1"))
+  village.set_frame_rate(4)
+  ring(hamlet)
+  ring(village)
+  wait(2s)
+  expect awards(hamlet).is_empty()
+  wait(3s)
+  expect windows(village) == ["POSE", "POST", "HERD", "LARD", "AID"]
+  expect hamlet.count(css(".lit")) == 3 and village.count(css(".lit")) == 5
+  expect awards(hamlet) == ["hamlet-1 grand_loop", "village-1 lights_on"]
+}
+
+test "leaving while the vans drive earns nothing, even if the next town's plan would win too" {
+  tab = open_ready_to_win()
+  ring(tab)
+  tab.click("Towns")
+  tab.click("Village")
+  tab.click("1, Riddlewick, begun")
+  wait(5s)
+  expect awards(tab).is_empty() and tab.count(css(".lit")) == 0
+  ring_and_wait(tab)
+  expect awards(tab) == ["village-1 lights_on"]
+}
+
+test "a plan that another tab spoils goes dark, and keeps only an award that it had already won" {
+  (tab, other) = (open_ready_to_win(), open_tab("/"))
+  other.set_frame_rate(4)
+  (delay, awards_won) = each((2s, 0), (5s, 1))
+  ring(tab)
+  wait(delay)
+  other.click("Cancel the van from LAD to PAL")
+  wait(5s)
+  expect windows(tab) == ["SLAD", "AL", "PIN"] and tab.count(css(".lit")) == 0
+  expect awards(tab).size == awards_won
+}
+
+test "a town can still be played and won if nothing can be saved" {
+  tab = open_tab("/")
+  tab.set_storage_full(true)
+  plan_a_win(tab)
+  ring_and_wait(tab)
+  expect tab.count(css(".lit")) == 3
 }
