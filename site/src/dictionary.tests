@@ -2,6 +2,16 @@ test "everyday words, plurals and rare words are all accepted" {
   expect is_word(each("ACE", "COAT", "ZESTY", "CATS", "HOMES", "MOVED", "ORYX"))
 }
 
+test "every listed word is accepted" {
+  for word in "{everyday} {others}".words() { expect is_word(word) }
+}
+
+test "of all the strings of three letters, only the listed ones are accepted" {
+  alphabet = "ABCDEFGHIJKLMNOPQRSTUVWXYZ".bytes
+  accepted = alphabet.sum(a => alphabet.sum(b => alphabet.count(c => is_word([a, b, c]))))
+  expect accepted == "{everyday} {others}".words().list().count(word => word.size == 3)
+}
+
 test "other text is refused" {
   expect not is_word(each("", "CA", "CTA", "cat", "CAT ", "ACE ACT"))
 }

@@ -1,15 +1,27 @@
 // A hint shows a house's dream, which is its word in the move that the town was built from.
-import ./dictionary { spelled }
+import ./dictionary { is_word, spelled }
 import ./nightfall { evening_word, outlook }
 import ./plan { Plan }
 import ./town { Town }
 
 pub fn dream(town: Town, house: Size) -> Text {
+  require house < town.solution.words.size
+
+  // A hint never names a word that would leave the house dark.
+  claim evening_word(town.solution, house) is some(word)
+    and result == spelled(word)
+    and is_word(word)
+    and word != town.solution.words[house]
+
   spelled(evening_word(town.solution, house) else panic("a town's solution moves every house"))
 }
 
 // A hint helps most at the house where the player is stuck.
 pub fn next_dreamer(town: Town, plan: Plan, shown: [Size]) -> Size? {
+  // No hint is given twice, and they run out only once every house has had one.
+  claim if result is some(house) { house < plan.words.size and not shown.has(house) }
+  claim (result is none) == every house in 0..plan.words.size { shown.has(house) }
+
   plan.houses().filter(house => not shown.has(house)).min_by(house => match outlook(plan, house) {
     :only_taking | :same_word | :not_a_word => 0
     :only_sending | :unplanned => 1
