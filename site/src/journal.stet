@@ -76,6 +76,13 @@ pub fn Journal.record_award(edit self, today: Visit) {
     Int(@entry(today.place).award) == max(Int(before.award), Int(award_for(today.plan)))
   }
 
+  // A win is never left unmarked, and playing again never takes an award away.
+  claim if before.award != :nothing or (today.hour == :night and wins(today.plan)) {
+    @entry(today.place).award != :nothing
+  }
+
+  claim if before.award == :grand_loop { @entry(today.place).award == :grand_loop }
+
   // An award is recorded only for a plan that has won, at night, and only in its own town.
   claim if @entry(today.place).award != before.award {
     today.hour == :night

@@ -23,8 +23,10 @@ pub type Visit {
   claim every method except [follow_saved] {
     if old @hour != :morning { @plan == old @plan }
   }
-  // Only the bell ends the morning, and night only follows the drive.
-  claim every method except [ring_bell, fall_night] { @hour == old @hour or @hour == :morning }
+  // Only these change the hour, and each of them claims how.
+  claim every method except [ring_bell, fall_night, return_to_morning, follow_saved] {
+    @hour == old @hour
+  }
 
 // Saved vans are booked like any others, so a damaged save can't break the rules.
 pub fn Visit.new(place: Place, saved: [Van]) -> Visit {
