@@ -74,6 +74,8 @@ pub fn is_grand_loop(plan: Plan) -> Bool {
 
   convoy = follow(plan, 0)
   is_grand = convoy.is_loop and convoy.houses.size == plan.words.size
+
+  // A grand convoy is itself a round trip, and any round trip goes the way that the convoy does.
   prove if is_grand { is_round_trip(plan, convoy.houses) }
   prove every trip: List<Size> {
     if is_round_trip(plan, trip) { is_grand }
