@@ -124,3 +124,16 @@ test "a town can still be played and won if nothing can be saved" {
   ring_and_wait(tab)
   expect tab.count(css(".lit")) == 3
 }
+
+// In the other tab, the P of PAL has been sent to SIN, and LAD has had its hint.
+const other_tabs_work = `{"entries":{"hamlet-1":`
+  + `{"vans":[{"from":1,"leaver":0,"to":2,"gap":1}],"dreamers":[0]}},"last_visited":"hamlet-1"}`
+
+test "a van that's booked before another tab's save is heard joins that tab's van" {
+  tab = open_tab("/")
+  tab.store(:local, "journal", other_tabs_work, is_heard: false)
+  send(tab, "S, letter 1 of SIN", "LAD into SLAD")
+  expect windows(tab) == ["SLAD", "AL", "PIN"]
+  tab.reload()
+  expect windows(tab) == ["SLAD", "AL", "PIN"]
+}
