@@ -23,9 +23,12 @@ fn open_ready_to_win() -> BrowserTab {
 }
 
 // This reads what's saved, and not what any tab has in mind.
+fn saved_journal(tab: BrowserTab) -> Journal {
+  json.try_decode<Journal>(tab.stored(:local, "journal") else "") else panic("no journal is saved")
+}
+
 fn awards(tab: BrowserTab) -> List<Text> {
-  kept = json.try_decode<Journal>(tab.stored(:local, "journal") else "")
-    else panic("no journal is saved")
+  kept = saved_journal(tab)
   lit = Scale.all.flat_map(scale => scale.places()).filter(it => kept.is_lit(it))
   lit.map(it => "{it.code()} {kept.entry(it).award.name}")
 }
@@ -136,4 +139,39 @@ test "a van that's booked before another tab's save is heard joins that tab's va
   expect windows(tab) == ["SLAD", "AL", "PIN"]
   tab.reload()
   expect windows(tab) == ["SLAD", "AL", "PIN"]
+}
+
+type Deed = book_a_van | cancel_a_van | clear_all | undo | hint | nightfall | next_town
+
+// Gives what the windows spell and what's saved, once the deed has followed another tab's save.
+fn outcome_of(deed: Deed, is_heard: Bool) -> (List<Text>, Journal) {
+  tab = open_blank_tab(browser: if is_heard { "heard" } else { "missed" })
+  tab.store(:local, "journal", two_winning_plans)
+  tab.visit("/")
+  if deed == :nightfall { ring(tab) }
+  tab.store(:local, "journal", other_tabs_work, is_heard: is_heard)
+  match deed {
+    :book_a_van => {
+      tab.click("I, letter 2 of SIN")
+      tab.click(css(".house.tint-0 .gap:nth-last-child(1 of .gap)"))
+    }
+    :cancel_a_van => tab.click("Cancel the van from PAL to SIN")
+    :clear_all => tab.click("Clear")
+    :undo => tab.press("ctrl+z")
+    :hint => tab.click("Hint")
+    :nightfall => wait(5s)
+    :next_town => {
+      tab.click("Towns")
+      tab.click("2, Serif Green, not begun")
+    }
+  }
+
+  (windows(tab), saved_journal(tab))
+}
+
+// A frozen tab misses saves, and any tab hears of one a moment after it's made.
+test "whatever a tab does after another has saved, it's as if it had heard of that first" {
+  set_time_limit(120s)
+  deed = each(Deed.all)
+  expect outcome_of(deed, false) == outcome_of(deed, true)
 }
