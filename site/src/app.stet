@@ -11,7 +11,7 @@ import ./town_map { TownMap }
 // Nothing is saved but by game.stet, which goes through the journal's methods, and the Mute button.
 claim never uses Storage.set except [
   game.open,
-  game.save_vans,
+  game.change_plan,
   game.give_hint,
   game.fall_night,
   sound.toggle,

@@ -32,27 +32,16 @@ pub fn open(destination: Place) {
   if destination != @place { @today = @saved.resume(destination) }
 }
 
-pub fn book(van: Van) {
-  @today.book(van)
-  save_vans()
-}
+pub fn book(van: Van) { change_plan(it => it.book(van)) }
 
-pub fn cancel(house: Size) {
-  @today.cancel(house)
-  save_vans()
-}
+pub fn cancel(house: Size) { change_plan(it => it.cancel(house)) }
 
-pub fn clear() {
-  @today.clear()
-  save_vans()
-}
+pub fn clear() { change_plan(it => it.clear()) }
 
-pub fn step_back() {
-  @today.step_back()
-  save_vans()
-}
+pub fn step_back() { change_plan(it => it.step_back()) }
 
 pub fn give_hint() {
+  catch_up()
   (here, some(house)) = (@place, @next_hint) else return
   @slot.change(it => it.record_hint(here, house))
   toasts.show("In one plan that works, {@plan.name_of(house)} becomes {dream(@town, house)}.")
@@ -61,6 +50,7 @@ pub fn give_hint() {
 pub fn send_vans() { @today.ring_bell() }
 
 pub fn fall_night() {
+  catch_up()
   @today.fall_night()
   tonight = @today
   @slot.change(it => it.record_award(tonight))
@@ -68,9 +58,15 @@ pub fn fall_night() {
 
 pub fn return_to_morning() { @today.return_to_morning() }
 
-fn save_vans() {
+fn change_plan(make_change: fn(edit Visit)) {
+  catch_up()
+  make_change(edit @today)
   planned = @today
   @slot.change(it => it.record_plan(planned))
 }
+
+// Another tab may have saved something that this one hasn't heard of. So this comes before anything
+// that's worked out from `today` or `saved` and then stored.
+fn catch_up() { @slot.read_again() }
 
 fn follow_other_tab() { @today.follow_saved(@saved.entry(@place).vans) }

@@ -175,3 +175,12 @@ test "whatever a tab does after another has saved, it's as if it had heard of th
   deed = each(Deed.all)
   expect outcome_of(deed, false) == outcome_of(deed, true)
 }
+
+test "work that couldn't be saved stays on the map, whatever another tab saves" {
+  tab = open_tab("/")
+  tab.set_storage_full(true)
+  send(tab, "P, letter 1 of PAL", "SIN into SPIN")
+  tab.store(:local, "journal", `{"last_visited":"hamlet-2"}`, is_heard: each(true, false))
+  send(tab, "S, letter 1 of SIN", "LAD into SLAD")
+  expect windows(tab) == ["SLAD", "AL", "PIN"]
+}
