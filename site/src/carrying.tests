@@ -1,5 +1,5 @@
 import test_tabs { BrowserTab, css, open_tab, wait }
-import ./playing { is_holding, plan_a_win, windows }
+import ./playing { is_holding, plan_a_win, send, windows }
 
 with test_tabs
 
@@ -116,4 +116,24 @@ test "a letter that was pressed in one town can't be dragged in the next" {
   tab.point_at(map(), 390.0, 300.0)
   tab.pointer_up()
   expect windows(tab) == ["MIX", "RUB", "FAT"] and not is_holding(tab)
+}
+
+// This drops a letter just below the windows of SIN, on a phone. It gives whether the desk was in
+// the way.
+fn drop_on_sin(tab: BrowserTab, letter: Str) -> Bool {
+  tab.hover(letter)
+  tab.pointer_down()
+  tab.point_at(map(), 264.0, 150.0)
+  tab.point_at(map(), 430.0, 385.0)
+  (carried, desk) = (tab.bounding_box(css(".carried")), tab.bounding_box(css(".desk")))
+  tab.pointer_up()
+  carried.y + carried.height / 2.0 > desk.y
+}
+
+test "a newcomer that's dropped on the desk keeps its van, though its own house is behind it" {
+  tab = open_tab("/")
+  tab.resize(390, 370)
+  send(tab, "S, letter 1 of SIN", "LAD into SLAD")
+  expect drop_on_sin(tab, "S, letter 1 of SIN")
+  expect windows(tab) == ["SLAD", "PAL", "IN"] and not is_holding(tab)
 }
