@@ -124,6 +124,9 @@ fn drop_on_sin(tab: BrowserTab, letter: Str) -> Bool {
   tab.hover(letter)
   tab.pointer_down()
   tab.point_at(map(), 264.0, 150.0)
+
+  // Booking a van may have scrolled the page.
+  tab.scroll_by(map(), 0.0, -400.0)
   tab.point_at(map(), 430.0, 385.0)
   (carried, desk) = (tab.bounding_box(css(".carried")), tab.bounding_box(css(".desk")))
   tab.pointer_up()
@@ -132,8 +135,26 @@ fn drop_on_sin(tab: BrowserTab, letter: Str) -> Bool {
 
 test "a newcomer that's dropped on the desk keeps its van, though its own house is behind it" {
   tab = open_tab("/")
-  tab.resize(390, 370)
+  tab.resize(390, 440)
   send(tab, "S, letter 1 of SIN", "LAD into SLAD")
   expect drop_on_sin(tab, "S, letter 1 of SIN")
   expect windows(tab) == ["SLAD", "PAL", "IN"] and not is_holding(tab)
+}
+
+// The letters go back to their own house, to the one that they're booked for, and to a third.
+test "any drop on the desk leaves the plan alone, and the same drop in plain sight doesn't" {
+  set_time_limit(120s)
+  (letter, in_plain_sight) = each(
+    ("S, letter 1 of SIN", "LAD PL SAIN"),
+    ("A, letter 2 of PAL", "SLAD PL IAN"),
+    ("D, letter 3 of LAD", "SLA PAL IDN"),
+  )
+  is_hidden = each(true, false)
+  tab = open_tab("/")
+  tab.resize(390, if is_hidden { 440 } else { 800 })
+  send(tab, "S, letter 1 of SIN", "LAD into SLAD")
+  send(tab, "A, letter 2 of PAL", "SIN into AIN")
+  expect drop_on_sin(tab, letter) == is_hidden
+  expect windows(tab).join(" ") == if is_hidden { "SLAD PL AIN" } else { in_plain_sight }
+  expect not is_holding(tab)
 }
