@@ -48,17 +48,21 @@ fn follow() {
   }
 
   @position = point
-  hand.aim_at(if is_over_desk() { none } else { gap_under(point) })
+  hand.aim_at(gap_under(point))
 }
 
-// On a phone, the desk hides some of the houses.
+// On a phone, the desk hides some of the houses, and nothing can be dropped on those.
+fn house_under(point: Point) -> Size? {
+  if is_over_desk() { none } else { screen.layout.house_at(point) }
+}
+
 fn is_over_desk() -> Bool {
   desk = page.rect(".desk") else return false
   @drag.pointer.y > desk.y and @drag.pointer.x < desk.x + desk.width
 }
 
 fn gap_under(point: Point) -> Aim? {
-  house = try screen.layout.house_at(point)
+  house = try house_under(point)
   if not hand.can_go_to(house) { return none }
   x = point.x - screen.layout.houses[house].origin().x
   gap = try gaps_in(game.plan, house).first_where(candidate => x < candidate.right)
@@ -69,7 +73,7 @@ fn drop() {
   follow()
   (some(tenant), some(point)) = (hand.held, @position) else return abandon()
   @position = none
-  if screen.layout.house_at(point) == tenant.home { drop_at_home(tenant) } else { hand.let_go() }
+  if house_under(point) == tenant.home { drop_at_home(tenant) } else { hand.let_go() }
 }
 
 // A letter that never left was probably just clicked with a shaky hand, so that one stays held.
