@@ -34,3 +34,10 @@ test "the shortcuts do what the rules say" {
   press_all(tab, "ctrl+z h")
   expect windows(tab) == ["LAD", "PAL", "SIN"] and tab.texts(css(".dream")) == ["SAD"]
 }
+
+test "the arrow keys still work once Undo has sent home the letter that had the focus" {
+  tab = open_tab("/")
+  tab.press_in("P, letter 1 of PAL", "enter")
+  press_all(tab, "down enter ctrl+z right")
+  expect tab.is_focused("S, letter 1 of SIN")
+}
