@@ -1,4 +1,4 @@
-import test_tabs { BrowserTab, css, open_tab, role, wait }
+import test_tabs { BrowserTab, css, open_blank_tab, open_tab, role, wait }
 import ./playing { is_holding, windows }
 
 with test_tabs
@@ -40,4 +40,53 @@ test "the arrow keys still work once Undo has sent home the letter that had the 
   tab.press_in("P, letter 1 of PAL", "enter")
   press_all(tab, "down enter ctrl+z right")
   expect tab.is_focused("S, letter 1 of SIN")
+}
+
+// Holds an arrow down for one trip round the first town, and counts the houses where it stopped at
+// a letter or a gap.
+fn houses_reached(tab: BrowserTab, arrow: Str) -> Int {
+  var reached = Set<Int>()
+  for _ in 0..14 {
+    tab.press(arrow)
+    for house in 0..3 {
+      if tab.count(css(".house.tint-{house} :focus")) == 1 { reached.add(house) }
+    }
+  }
+
+  reached.size
+}
+
+type Key = left | right | up | down | enter | escape | undo
+
+test "after any keys on the map, the arrows go on to every house" (
+  keys: List<Key>,
+  goes_left: Bool,
+) {
+  set_time_limit(120s)
+
+  // With no sound, this can run in the simulated browser.
+  tab = open_blank_tab()
+  tab.store(:local, "sound", "false")
+  tab.visit("/")
+  tab.press_in("P, letter 1 of PAL", "enter")
+  press_all(tab, "down enter")
+  for key in keys {
+    tab.press(if key == :undo { "ctrl+z" } else { key.name })
+  }
+
+  expect houses_reached(tab, if goes_left { "left" } else { "right" }) == 3
+}
+
+test "the arrows go on to every house when the mouse or another tab has moved the focused letter" {
+  set_time_limit(120s)
+  tab = open_tab("/")
+  tab.press_in("P, letter 1 of PAL", "enter")
+  if each(true, false) {
+    tab.hover("Turn SIN into SPIN")
+  } else {
+    press_all(tab, "down enter")
+    open_tab("/").click("Clear")
+  }
+
+  expect houses_reached(tab, each("left", "right")) == 3
 }
