@@ -47,6 +47,7 @@ test "the arrow keys still work once Undo has sent home the letter that had the 
 fn houses_reached(tab: BrowserTab, arrow: Str) -> Int {
   var reached = Set<Int>()
   for _ in 0..14 {
+    if reached.size == 3 { break }
     tab.press(arrow)
     for house in 0..3 {
       if tab.count(css(".house.tint-{house} :focus")) == 1 { reached.add(house) }
@@ -89,4 +90,15 @@ test "the arrows go on to every house when the mouse or another tab has moved th
   }
 
   expect houses_reached(tab, each("left", "right")) == 3
+}
+
+test "the arrows stop in a house whose nearest letter was only home in the preview" {
+  set_time_limit(120s)
+  (leaver, arrow) = each(("P, letter 1 of PAL", "right"), ("L, letter 3 of PAL", "left"))
+  tab = open_tab("/")
+  tab.press_in(leaver, "enter")
+  press_all(tab, "down enter")
+  tab.press_in("A, letter 2 of PAL", "enter")
+  tab.press("down")
+  expect houses_reached(tab, arrow) == 3
 }
