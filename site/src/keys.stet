@@ -46,6 +46,13 @@ pub fn move_focus(event: KeyEvent, house: Size) {
 
 // This goes through the letters and gaps in reading order, from one house into the next.
 fn focus_beside(step: Int) {
+  // A house gets the focus itself when the letter that had it goes, and an arrow then steps inside.
+  inside = ".house:focus [tabindex='0']"
+  count = Window.find(inside, "").size
+  if count > 0 {
+    return Window.focus_match(inside, if step > 0 { 0 } else { count - 1 })
+  }
+
   selector = ".house :is([tabindex='0'], :focus)"
   stops = Window.find(selector, "")
   current = stops.find_where(((_, has_focus)) => has_focus) else return

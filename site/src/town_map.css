@@ -14,8 +14,9 @@ svg {
   -webkit-tap-highlight-color: transparent;
 }
 
-/* A house gets the focus when the letter that had it is dragged away. */
+/* A house gets the focus when the letter that had it goes. Only the keyboard needs to see that. */
 .house { outline: none }
+.house:focus-visible { outline: 3px solid var(--ink); outline-offset: 6px; border-radius: 7px }
 
 @media (max-width: 640px) {
   .map { padding: 0 }
