@@ -1,5 +1,5 @@
 test "everyday words, plurals and rare words are all accepted" {
-  expect is_word(each("ACE", "COAT", "ZESTY", "CATS", "HOMES", "MOVED", "ORYX"))
+  expect is_word(each("ACE", "COAT", "ZESTY", "CATS", "HOMES", "MOVED", "ADDED", "BOMB", "ORYX"))
 }
 
 test "every listed word is accepted" {

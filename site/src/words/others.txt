@@ -6,7 +6,8 @@ HAG HAH HAJ HAP HAW HEP HEW HEX HEY HIE HMM HOB HOD HON HUH ICK IFS ILK INS ION 
 JAY JIB JUS JUT KEA KEN KIN KIP KOI LAM LAV LAX LEA LEE LEI LEY LIB LOB LOO LOP LOX LUG LUX LYE MAC
 MAG MAR MAW MAX MEH MEW MIC MID MIL MIS MOA MOD MOM MOO MOT MOW MUM NAB NAH NAN NAY NEB NEE NIL NIT
 NIX NOB NTH NUB OAF ODE OFT OHM OHS OLE OMS OOH OPS ORC OUD OVA PAP PAR PAX PEC PEE PEP PER PHI PIC
-PIP PIX POI POM POO POX PRO PSI PUG PUS PYX QUA RAD RAH REF REP RET REV RHO ROC ROE RUE SAC SAX SEC
+PIP PIX POI POM POO POW POX PRO PSI PUG PUS PYX QUA RAD RAH REF REP RET REV RHO ROC ROE RUE SAC SAX
+SEC
 SEX SHH SIB SIC SIM SIS SOD SOL SOP SOT SUB SUP TAD TAM TAT TAU THO THY TIC TIL TIS TIT TIX TOG TOM
 TOR TOT TSK TUI TUN TUT TUX UGH UMP UPS VAC VEE VEG VEX VIA VIE VIM WAD WAN WEE WEN WIZ WOE WOO WOT
 WOW YAH YAP YAW YAY YEA YEN YEP YEW YIN YIP YON YUM YUP ZAG ZED ZEE ZEN ZIG ZIT
@@ -17,7 +18,8 @@ ALTS ALUM AMEN AMMO AMOK AMPS ANEW ANKH ANON ANTE ANTI ANTS APED APES APEX APPS 
 ARID ARKS ARMS ARTS ARTY ASHY ASKS ASPS ATOP AUKS AUTO AVER AVOW AWED AWES AWLS AWNS AWOL AWRY AXED
 AXES AXON AYES BAAS BADE BAGS BALK BALM BAMS BANE BANS BAPS BARB BARF BARS BASS BATE BATS BAWL BAYS
 BEAU BECK BEDS BEES BEGS BERG BERM BETA BETS BEVY BIBS BIDE BIDS BIER BIFF BILE BILK BINS BIOS BITS
-BLAB BLAG BLAH BLIP BLOC BLOG BOAS BOBS BOCK BODE BODS BOFF BOGS BOLA BOLL BONG BONK BONY BOON BOOR
+BLAB BLAG BLAH BLIP BLOC BLOG BOAS BOBS BOCK BODE BODS BOFF BOGS BOLA BOLL BOMB BONG BONK BONY BOON
+BOOR
 BOOS BOPS BOTS BOWS BOXY BOYS BOZO BRAD BRAE BRAN BRAS BRAY BRIE BRIG BRIO BROS BRUT BUDS BUFF BUGS
 BUMS BUNG BUNS BUNT BUOY BURL BURP BURR BURS BUSK BUST BUTT BUYS BUZZ BYES BYRE BYTE CABS CADS CALK
 CAMS CANS CANT CAPS CARB CARS CATS CAVY CAWS CAYS CEDE CHAD CHAI CHAR CHEZ CHIA CHIC CHIS CHIT CHOW
@@ -47,7 +49,9 @@ LAPS LASE LASS LATH LAUD LAWS LAYS LAZE LEAS LEAT LECH LEER LEES LEGS LEIS LEST 
 LICE LIDO LIDS LIED LIEN LIES LIEU LILT LIMN LIMO LIMY LINT LIPS LIRA LISP LITE LOAM LOBS LOCH LOCI
 LOCO LODE LOGS LOIN LOLL LOON LOOS LOPE LOPS LORE LOTH LOTS LOUT LOWS LUAU LUBE LUFF LUGE LUGS LUNE
 LUNK LUST LYES LYNX LYRE MACE MACS MAGE MAGI MAGS MAIM MAKO MAMA MANA MANS MAPS MARL MARS MATH MATS
-MAUL MAWS MAXI MAYS MEAD MEED MEGA MELD MEME MEOW MESA METE MEWL MEWS MICA MICS MIEN MIFF MIKE MILS
+MAUL MAWS MAXI MAYO MAYS MEAD MEED MEGA MELD MEME MEOW MESA META METE MEWL MEWS MICA MICS MIEN MIFF
+MIKE
+MILS
 MINI MINX MIRE MISO MOAS MOBS MODS MOJO MOLD MOLL MOLT MOMS MONO MOOS MOOT MOPS MORN MOSH MOTE MOTS
 MOUE MOWN MOWS MUCK MUDS MUFF MUGS MUMS MURK MUSH MUSK MUTT NAAN NABS NADA NAFF NAGS NANS NAPE NAPS
 NARD NARK NARY NAVE NAYS NEAP NERD NETS NETT NIBS NICK NIGH NIPS NITS NOBS NODS NOPE NORI NOSH NOUS
@@ -56,7 +60,8 @@ OINK OKAY OKRA ONES ONUS ONYX OOPS OOZY OPTS OPUS ORBS ORCA ORCS ORES ORYX ORZO 
 OUTS OUZO OWED OWES OWLS OWNS OXEN PADS PALL PALS PANS PAPA PAPS PARD PARE PARS PATE PATS PAWL PAWS
 PAYS PEAS PECS PEED PEES PEGS PENS PENT PEON PEPS PERM PERT PESO PETS PEWS PHEW PICA PICS PIED PIES
 PIGS PIMP PING PINS PINY PIPS PISH PITA PITH PITS PIXY PLEB PLOP PLOW POCK PODS POKY POLO POMP POMS
-PONG POOF POOP POOS POPS POSY POTS PRAT PREP PRIG PROF PROM PROS PROW PSST PUBS PUCE PUGS PUKE PULE
+PONG POOF POOH POOP POOS POPS POSY POTS PRAT PREP PRIG PROF PROM PROS PROW PSST PUBS PUCE PUGS PUKE
+PULE
 PUNK PUNS PUNY PUPA PUPS PURL PUSS PUTS PUTT PYRE QUAD QUAY QUID QUIP RACY RADS RAGA RAGS RAJA RALE
 RAMS RAND RAPS RASP RATS RAYS RAZE REAM REDE REDO REDS REEK REFS REND REPS REVS RHEA RIAL RIBS RICK
 RIDS RIFE RIFF RIGS RILE RILL RIME RIMS RIPS RITZ RIVE ROAN ROBS ROCS RODS ROES ROIL ROOD ROPY ROTA
@@ -79,7 +84,9 @@ YAWL YAWS YAYS YEAH YEAS YENS YEWS YINS YIPS YOGI YORE YOWL YUAN YUCK YULE YURT 
 ZEDS ZEES ZETA ZIGS ZINE ZING ZIPS ZITS ZOOS
 
 ABACK ABASE ABASH ABATE ABBEY ABBOT ABEAM ABETS ABHOR ABLER ABORT ABUSE ABUTS ABUZZ ABYSS ACHED
-ACHES ACIDS ACING ACRES ACRID ADAGE ADDLE ADIEU ADIOS ADMIN ADOBE AEGIS AEONS AERIE AFFIX AFIRE
+ACHES ACIDS ACING ACRES ACRID ACTED ADAGE ADDED ADDLE ADIEU ADIOS ADMIN ADOBE AEGIS AEONS AERIE
+AFFIX
+AFIRE
 AFOOT AFORE AFOUL AFROS AGAPE AGARS AGATE AGAVE AGING AGORA AGUES AHOLD AIDED AIDER AIDES AILED
 AIMED AIOLI AIRED ALACK ALDER ALEPH ALGAL ALIAS ALIBI ALLAY ALLOT ALOES ALOHA ALOOF ALPHA ALTOS
 ALUMS AMASS AMBIT AMENS AMIGO AMINE AMINO AMISS AMITY AMOUR AMPED AMPLY ANGST ANIMA ANIME ANION
@@ -96,8 +103,10 @@ BELIE BELLE BELLS BELTS BENDS BENDY BERET BERGS BERMS BERYL BESET BESOM BESOT BE
 BEVEL BEZEL BIBLE BICEP BIDDY BIDED BIDES BIDET BIERS BIFFS BIGHT BIGOT BIJOU BIKED BIKER BIKES
 BILGE BILKS BILLS BILLY BINDS BINGE BIOME BIOTA BIPED BIPOD BIRDS BITER BITES BITSY BITTY BLABS
 BLAGS BLASE BLEAR BLEEP BLENT BLEST BLIMP BLING BLINI BLIPS BLITZ BLOAT BLOBS BLOCS BLOGS BLOKE
-BLOOP BLOTS BLOWS BLOWY BLUER BLUES BLUEY BLURB BLURS BOARS BOATS BOBBY BOCCE BODED BODES BOFFS
-BOGEY BOGGY BOGIE BOGUS BOILS BOLAS BOLLS BOLTS BOLUS BONCE BONDS BONED BONES BONEY BONGO BONGS
+BLOOP BLOTS BLOWS BLOWY BLUED BLUER BLUES BLUEY BLURB BLURS BOARS BOATS BOBBY BOCCE BODED BODES
+BOFFS
+BOGEY BOGGY BOGIE BOGUS BOILS BOLAS BOLLS BOLTS BOLUS BOMBS BONCE BONDS BONED BONES BONEY BONGO
+BONGS
 BONKS BONNY BOOBY BOOED BOOKS BOOMS BOONS BOORS BOOTS BOOTY BOOZE BOOZY BORAX BORED BORER BORES
 BORIC BORNE BORON BOSOM BOSON BOSUN BOTCH BOUGH BOULE BOUTS BOWED BOWEL BOWER BOWLS BOXED BOXES
 BOZOS BRACT BRADS BRAES BRAGS BRANS BRATS BRAVA BRAVO BRAWN BRAYS BRAZE BREAM BREVE BREWS BRIAR
@@ -163,7 +172,8 @@ HAILS HAIRS HAKES HALAL HALER HALLS HALON HALOS HALTS HAMMY HANDS HANGS HANKS HA
 HARES HARKS HARMS HARPS HARPY HARRY HARTS HASPS HATED HATER HATES HAULS HAUTE HAVOC HAWED HAWKS
 HAZED HAZES HEADS HEADY HEALS HEAPS HEARS HEATS HEEDS HEELS HEFTS HEIRS HEIST HELIX HELLS HELMS
 HELPS HEMPS HENNA HENRY HERBS HERDS HERTZ HEWED HEWER HEXED HEXES HICKS HIDER HIDES HIGHS HIJAB
-HIKED HIKES HILLS HILTS HINDS HINTS HIPPY HIRED HIRER HIRES HISSY HIVES HOARY HOBOS HOCKS HOCUS
+HIKED HIKES HILLS HILTS HINDS HINTS HIPPY HIRED HIRER HIRES HISSY HIVED HIVES HOARY HOBOS HOCKS
+HOCUS
 HOGAN HOKEY HOKUM HOLDS HOLED HOLES HOLEY HOMED HOMER HOMES HOMEY HOMIE HONED HONES HONKS HONOR
 HOOCH HOODS HOODY HOOEY HOOFS HOOKS HOOKY HOOPS HOOTS HOPED HOPER HOPES HOPPY HORNS HORSY HOSED
 HOSES HOSTS HOTLY HOURS HOWDY HOWLS HUBBY HUFFS HUFFY HULKS HULLO HULLS HUMOR HUMPH HUMPS HUMPY
@@ -249,7 +259,8 @@ SINES SINEW SINGS SINKS SINUS SIRED SIRES SISAL SISSY SITAR SITED SITES SITUP SI
 SIZES SKEET SKEIN SKEWS SKIDS SKIED SKIES SKIFF SKIMP SKIMS SKINK SKINS SKINT SKIPS SKIRL SKITS
 SKIVE SKUAS SLABS SLAGS SLAKE SLAMS SLAPS SLATS SLAVE SLAWS SLAYS SLEDS SLEWS SLIER SLIMS SLIPS
 SLITS SLOBS SLOES SLOGS SLOOP SLOPS SLOTS SLOWS SLUGS SLUMS SLUNK SLURS SLYER SLYLY SMITE SMOGS
-SMOTE SMUTS SNAFU SNAGS SNAKY SNAPS SNICK SNIDE SNIPS SNITS SNOBS SNOGS SNOOD SNOOT SNOTS SNOWS
+SMOTE SMUTS SNAFU SNAGS SNAKY SNAPS SNARK SNICK SNIDE SNIPS SNITS SNOBS SNOGS SNOOD SNOOT SNOTS
+SNOWS
 SNUBS SNUCK SNUFF SOAKS SOAPS SOARS SOCKS SODAS SOFAS SOFTY SOILS SOLED SOLES SOLOS SOLUS SONGS
 SONNY SOOTH SOOTS SOOTY SOPPY SORES SORTA SORTS SOUGH SOULS SOUPS SOUPY SOURS SOUSE SOWED SOWER
 SPACY SPAKE SPAMS SPANK SPANS SPARS SPASM SPATE SPATS SPAYS SPECS SPELT SPEWS SPIED SPIEL SPIES
