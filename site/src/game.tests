@@ -64,6 +64,16 @@ test "saved vans that break the rules are left out" {
   expect windows(tab) == ["LAD", "AL", "SPIN"]
 }
 
+test "a save that can't be read is set aside whole, and the game starts afresh" {
+  damaged = `{"entries":{"hamlet-2":{"award":"grand_loop"},`
+    + `"hamlet-1":{"vans":[{"from":0,"leaver":-1,"to":1,"gap":0}]}}}`
+  tab = open_blank_tab()
+  tab.store(:local, "journal", damaged)
+  tab.visit("/")
+  expect windows(tab) == ["LAD", "PAL", "SIN"] and awards(tab).is_empty()
+  expect tab.stored(:local, "journal.unread") == damaged
+}
+
 test "a change in another tab calls off the move, and can't be undone from here" {
   tab = open_tab("/")
   plan_a_win(tab)
