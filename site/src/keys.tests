@@ -102,3 +102,18 @@ test "the arrows stop in a house whose nearest letter was only home in the previ
   tab.press("down")
   expect houses_reached(tab, arrow) == 3
 }
+
+fn hold(tab: BrowserTab, key: Str, repeats: Int) {
+  tab.key_down(key)
+  for _ in 0..repeats { tab.key_repeat(key) }
+  tab.key_up(key)
+}
+
+test "holding H gives one hint, and pressing it again gives the next" {
+  tab = open_tab("/?town=city-1")
+  hold(tab, "h", 12)
+  expect tab.texts(css(".dream")) == ["RUSTY"] and tab.texts(css(".tint-0 .dream")) == ["RUSTY"]
+  tab.press("h")
+  expect tab.texts(css(".dream")) == ["RUSTY", "ARGUE"]
+  expect tab.texts(css(".tint-1 .dream")) == ["ARGUE"]
+}
