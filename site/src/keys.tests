@@ -1,5 +1,5 @@
 import test_tabs { BrowserTab, css, open_blank_tab, open_tab, role, wait }
-import ./playing { is_holding, windows }
+import ./playing { is_holding, plan_a_win, windows }
 
 with test_tabs
 
@@ -116,4 +116,23 @@ test "holding H gives one hint, and pressing it again gives the next" {
   tab.press("h")
   expect tab.texts(css(".dream")) == ["RUSTY", "ARGUE"]
   expect tab.texts(css(".tint-1 .dream")) == ["ARGUE"]
+}
+
+test "each press that asks for a hint gives just one, whichever key it is and however long" {
+  set_time_limit(120s)
+  (key, repeats) = (each("h", "enter", "space"), each(0, 1, 5))
+  tab = open_tab("/?town=village-1")
+  tab.focus("Hint")
+  for presses in 1..=2 {
+    hold(tab, key, repeats)
+    expect tab.count(css(".dream")) == presses
+  }
+}
+
+test "holding Ctrl+Z goes on undoing" {
+  tab = open_tab("/")
+  plan_a_win(tab)
+  tab.key_down("ctrl")
+  hold(tab, "z", 1)
+  expect windows(tab) == ["LAD", "AL", "SPIN"]
 }
