@@ -20,6 +20,9 @@ pub fn run_shortcut(event: KeyEvent) {
   if day.hour != :morning { return }
   shortcut = @listener.press(event, commands) else return
 
+  // A key that's held down would give the whole town away.
+  if shortcut == :hint and event.repeat { return }
+
   // The focus may be on a gap, and the gaps go when the letter is put back.
   if hand.held is some(tenant) { Window.focus(tenant.element_id()) }
   hand.put_back()
