@@ -1,4 +1,4 @@
-import test_tabs { css, open_tab }
+import test_tabs { BrowserTab, css, open_tab, wait }
 import ./playing { advice, is_holding, send, windows }
 
 with test_tabs
@@ -57,4 +57,21 @@ test "hints begin where the player is stuck, and end with the whole move" {
   tab.click("Hint")
   expect tab.texts(css(".dream")) == ["SAD", "ALL", "PIN"] and tab.is_disabled("Hint")
   expect windows(tab) == ["LA", "PAL", "DSIN"]
+}
+
+test "of three hints, only the last one's message shows" {
+  tab = open_tab("/?town=city-2")
+  for _ in 0..3 { tab.click("Hint") }
+  wait(1s)
+  expect tab.texts(css(".dream")) == ["HEART", "SCONE", "TAUNT"]
+  expect tab.count(css(".toast")) == 1
+  expect tab.has_text(css(".toast"), "In one plan that works, STUNT becomes TAUNT.")
+  expect not covers_a_house(tab)
+  wait(5s)
+  expect tab.count(css(".toast")) == 0
+}
+
+fn covers_a_house(tab: BrowserTab) -> Bool {
+  parts = tab.bounding_boxes(css(".roof, .chimney, .wall, .dream"))
+  tab.bounding_boxes(css(".toast")).any(toast => parts.any(part => part.overlaps(toast)))
 }
