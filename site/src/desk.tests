@@ -1,4 +1,5 @@
 import test_tabs { BrowserTab, css, open_tab, wait }
+import ./places { Scale }
 import ./playing { advice, is_holding, send, windows }
 
 with test_tabs
@@ -66,12 +67,31 @@ test "of three hints, only the last one's message shows" {
   expect tab.texts(css(".dream")) == ["HEART", "SCONE", "TAUNT"]
   expect tab.count(css(".toast")) == 1
   expect tab.has_text(css(".toast"), "In one plan that works, STUNT becomes TAUNT.")
-  expect not covers_a_house(tab)
+  expect not covers(tab, houses_and_dreams)
   wait(5s)
   expect tab.count(css(".toast")) == 0
 }
 
-fn covers_a_house(tab: BrowserTab) -> Bool {
-  parts = tab.bounding_boxes(css(".roof, .chimney, .wall, .dream"))
+const houses_and_dreams = ".roof, .chimney, .wall, .dream"
+
+fn covers(tab: BrowserTab, selector: Str) -> Bool {
+  parts = tab.bounding_boxes(css(selector))
   tab.bounding_boxes(css(".toast")).any(toast => parts.any(part => part.overlaps(toast)))
+}
+
+test "in any size of town, no pile of messages covers a house, a dream or a button" {
+  set_time_limit(120s)
+  tab = open_tab("/?town={each(Scale.all).name}-1")
+
+  // Each van but the first displaces the one before, which has a message too.
+  for house in [0, 1, 0] {
+    tab.click("Hint")
+    tab.click(css(".house.tint-{house} .room:nth-child(1 of .room)"))
+    tab.click(css(".house.tint-2 .gap:nth-child(1 of .gap)"))
+    wait(500ms)
+    expect not covers(tab, "{houses_and_dreams}, nav, .desk")
+    expect tab.count(css(".toast"), showing: "In one plan that works") == 1
+  }
+
+  expect tab.count(css(".toast")) == 3
 }
