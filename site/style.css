@@ -41,13 +41,18 @@ main {
 .masthead { grid-area: masthead }
 .ledger { grid-area: ledger }
 .desk { grid-area: desk }
-.toasts { --toasts-inset: 0.75rem 0.75rem auto auto }
 dialog { background: var(--paper) }
 dialog h2 { font: 700 1.5rem var(--font-heading) }
+
+/* Messages keep off the map, at the foot of the ledger. */
+@media (width > 900px) {
+  .toasts { --toasts-inset: auto auto 17.5rem 0.75rem; width: 18.5rem }
+}
 
 /* In a small window the page scrolls, and the desk stays at the bottom. */
 @media (max-width: 900px) {
   html:has(.map :focus) { scroll-padding-bottom: 9rem }
+  .toasts { --toasts-inset: 0.75rem 0.75rem auto auto }
 
   main {
     grid-template: "masthead" auto "map" 1fr "ledger" auto "desk" auto / minmax(0, 1fr);

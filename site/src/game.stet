@@ -44,7 +44,14 @@ pub fn give_hint() {
   catch_up()
   (here, some(house)) = (@place, @next_hint) else return
   @slot.change(it => it.record_hint(here, house))
-  toasts.show("In one plan that works, {@plan.name_of(house)} becomes {dream(@town, house)}.")
+  announce_hint("In one plan that works, {@plan.name_of(house)} becomes {dream(@town, house)}.")
+}
+
+// A toast that has a button goes when its action is stopped, so only the newest hint's shows.
+action announce_hint(message: Text) {
+  restart if running
+
+  _ = await toasts.show_with_button(message, "OK", duration: 5s)
 }
 
 pub fn send_vans() { @today.ring_bell() }
