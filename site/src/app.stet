@@ -13,6 +13,7 @@ claim never uses Storage.set except [
   game.open,
   game.change_plan,
   game.give_hint,
+  game.forget_hints,
   game.fall_night,
   sound.toggle,
 ]

@@ -22,6 +22,8 @@ button:enabled:hover, .button:hover { background: var(--rule) }
   .desk { position: sticky; bottom: 0; display: flex; flex-wrap: wrap; gap: 0.4rem; padding-top: 0.5rem }
   .desk > * { flex: auto }
   .advice { width: 100%; min-height: 2lh; font-size: 0.95rem }
-  .tools button { flex-direction: column; gap: 0; font-size: 0.8rem }
+  .advice:has(+ .forget) { width: calc(100% - 6.5rem) }
+  .forget { flex: none; align-self: end; width: 6rem; padding-inline: 0 }
+  .tools button, .forget { flex-direction: column; gap: 0; font-size: 0.8rem }
   .brass { min-height: 2.8rem; font-size: 1rem }
 }

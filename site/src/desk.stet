@@ -22,6 +22,13 @@ pub view Desk() {
 }
 
 view PlanningButtons() {
+  // This stands apart from the tools, so that it never appears where Hint was just pressed.
+  if day.hour == :morning and not game.dreamers.is_empty() {
+    <button class="forget" on.click={game.forget_hints()}>
+      <Icon name={icons.lightbulb_off}/>"Forget hints"
+    </button>
+  }
+
   // A letter that's still in the hand would hide what these buttons did.
   <fieldset class="tools" disabled={day.hour != :morning} on.click={hand.put_back()}>
     <button disabled={not game.today.can_step_back()} on.click={game.step_back()}>

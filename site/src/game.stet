@@ -54,6 +54,18 @@ action announce_hint(message: Text) {
   _ = await toasts.show_with_button(message, "OK", duration: 5s)
 }
 
+pub fn forget_hints() {
+  here = @place
+  @slot.change(it => it.forget_hints(here))
+}
+
+// This is a task because another tab can forget the hints too.
+task withdraw_hint {
+  run while @dreamers.is_empty()
+
+  announce_hint.stop()
+}
+
 pub fn send_vans() { @today.ring_bell() }
 
 pub fn fall_night() {

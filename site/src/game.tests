@@ -151,13 +151,14 @@ test "a van that's booked before another tab's save is heard joins that tab's va
   expect windows(tab) == ["SLAD", "AL", "PIN"]
 }
 
-type Deed = book_a_van | cancel_a_van | clear_all | undo | hint | nightfall | next_town
+type Deed = book_a_van | cancel_a_van | clear_all | undo | hint | forget | nightfall | next_town
 
 // Gives what the windows spell and what's saved, once the deed has followed another tab's save.
 fn outcome_of(deed: Deed, is_heard: Bool) -> (List<Text>, Journal) {
   tab = open_blank_tab(browser: if is_heard { "heard" } else { "missed" })
   tab.store(:local, "journal", two_winning_plans)
   tab.visit("/")
+  if deed == :forget { tab.click("Hint") }
   if deed == :nightfall { ring(tab) }
   tab.store(:local, "journal", other_tabs_work, is_heard: is_heard)
   match deed {
@@ -169,6 +170,7 @@ fn outcome_of(deed: Deed, is_heard: Bool) -> (List<Text>, Journal) {
     :clear_all => tab.click("Clear")
     :undo => tab.press("ctrl+z")
     :hint => tab.click("Hint")
+    :forget => tab.click("Forget hints")
     :nightfall => wait(5s)
     :next_town => {
       tab.click("Towns")

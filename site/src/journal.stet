@@ -70,6 +70,13 @@ pub fn Journal.record_hint(edit self, place: Place, house: Size) {
   @entries.get_or_insert(place.code(), Entry {}).dreamers.push(house)
 }
 
+pub fn Journal.forget_hints(edit self, place: Place) {
+  claim @entry(place) == Entry { ..(old self).entry(place), dreamers: [] }
+  claim agree_elsewhere(self, old self, place)
+
+  @entries.get_or_insert(place.code(), Entry {}).dreamers.clear()
+}
+
 pub fn Journal.record_award(edit self, today: Visit) {
   spec before = (old self).entry(today.place)
   claim if today.hour == :night {
