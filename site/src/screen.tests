@@ -1,5 +1,9 @@
-import test_tabs { BrowserTab, css, open_blank_tab, open_tab }
-import ./playing { windows }
+import json
+import test_tabs { BrowserTab, css, open_blank_tab, open_tab, wait }
+import ./places { Place }
+import ./plan { Van }
+import ./playing { ring, windows }
+import ./town { Town }
 
 with test_tabs
 
@@ -47,4 +51,32 @@ test "on a phone held sideways, the letters of TRUST and of CLAY both show" {
   tab = open_sideways("city-1")
   expect is_in_sight(tab, ".house:is(.tint-0, .tint-4) .room", ".masthead, .desk")
   expect tab.bounding_box("T, letter 1 of TRUST").height > 32.0
+}
+
+fn expect_room_to_play(tab: BrowserTab) {
+  two_rows = ".house:is(.tint-0, .tint-1, .tint-2, .tint-3, .tint-4, .tint-5, .tint-6) .room"
+  expect is_in_sight(tab, two_rows, ".masthead, .desk, .toast")
+  expect is_in_sight(tab, ".advice, .desk :is(button, a)", ".masthead, .toast")
+  expect is_in_sight(tab, "nav button", ".desk, .toast")
+  expect not tab.overflows_horizontally(css("html, .advice, .desk :is(button, a)"))
+}
+
+test "held sideways, two rows of a city, the advice and every button stay in sight all day" {
+  set_time_limit(120s)
+  city = Place { scale: :city, number: 1 }
+
+  // With every letter at the front of its new word, the night's report is a long one.
+  solution = Town(city).solution.vans
+  vans = each(solution, solution.map(van => Van { ..van, gap: 0 }))
+  tab = open_sideways("city-1")
+  tab.store(:local, "journal", `{"entries":{"city-1":{"vans":` + json.encode(vans) + `}}}`)
+  expect_room_to_play(tab)
+  tab.click("Hint")
+  wait(500ms)
+  expect_room_to_play(tab)
+  ring(tab)
+  expect_room_to_play(tab)
+  wait(5s)
+  expect tab.is_visible("Back to morning")
+  expect_room_to_play(tab)
 }
