@@ -62,6 +62,12 @@ dialog h2 { font: 700 1.5rem var(--font-heading) }
   }
 }
 
+/* On a phone held sideways, the masthead and the desk each take one row. Messages go over the title. */
+@media (640px < width <= 900px) and (height <= 500px) {
+  html:has(.map :focus) { scroll-padding-bottom: 5rem }
+  .toasts { --toasts-inset: -0.4rem auto auto 0.25rem; width: calc(100vw - 17rem) }
+}
+
 @media (prefers-reduced-motion: reduce) {
   * { animation: none !important; transition: none !important }
 }

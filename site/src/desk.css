@@ -27,3 +27,10 @@ button:enabled:hover, .button:hover { background: var(--rule) }
   .tools button, .forget { flex-direction: column; gap: 0; font-size: 0.8rem }
   .brass { min-height: 2.8rem; font-size: 1rem }
 }
+
+@media (640px < width <= 900px) and (height <= 500px) {
+  .desk { align-items: end; padding-block: 0.3rem 0.5rem }
+  .desk > * { flex: none }
+  .desk > .advice { flex: 1 1 10rem; align-self: center; min-height: 0; margin: 0; font-size: 0.9rem; line-height: 1.2 }
+  .tools button { min-width: 3.4rem }
+}

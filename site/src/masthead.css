@@ -47,3 +47,10 @@ nav button { flex: auto; padding-inline: 0.4rem }
   nav { grid-area: 1 / 2 / 3; margin: 0 }
   nav button { flex-direction: column; gap: 0.1rem; font-size: 0.75rem }
 }
+
+@media (640px < width <= 900px) and (height <= 500px) {
+  .masthead { display: flex; align-items: center; gap: 0.75rem; padding-block: 0 }
+  h1 { align-self: auto; margin: 0; font-size: 1rem; white-space: nowrap }
+  hgroup { flex: 1 }
+  nav button { flex-direction: row; gap: 0.3rem }
+}

@@ -21,3 +21,8 @@ svg {
 @media (max-width: 640px) {
   .map { padding: 0 }
 }
+
+/* A phone held sideways has no room for so much sky. */
+@media (640px < width <= 900px) and (height <= 500px) {
+  .map > svg { margin-top: -4.5vw; height: auto }
+}
