@@ -15,6 +15,10 @@ import time
 CITY = "TRUST ROGUE RISE PLANT CLAY STOCK UPON COACH WEEDY QUIET LINK"
 
 
+def element(label):
+    return f"""document.querySelector('[aria-label="{label}"]')"""
+
+
 class Tab:
     """Chromium reads its DevTools commands from descriptor 3, and answers on 4."""
 
@@ -58,11 +62,21 @@ class Tab:
         self.wait_until("localStorage.journal?.includes('city-1')")
         self.ask(f"scrollTo(0, {scrolled}); new Promise(requestAnimationFrame)")
 
+    def pinch_in_on(self, letter, scale):
+        self.call("Emulation.setPageScaleFactor", pageScaleFactor=scale)
+        self.ask(f"""{element(letter)}.scrollIntoView({{ block: 'center', inline: 'center' }});
+            new Promise(requestAnimationFrame)""")
+
     def middle_of(self, letter):
         return self.ask(f"""{{
-            const box = document.querySelector('[aria-label="{letter}"]').getBoundingClientRect();
-            [box.x + box.width / 2, box.y + box.height / 2]
+            const box = {element(letter)}.getBoundingClientRect();
+            [box.x + box.width / 2 - visualViewport.offsetLeft, box.y + box.height / 2 - visualViewport.offsetTop]
         }}""")
+
+    def side_of(self, x, y):
+        width, height = self.ask("[visualViewport.width, visualViewport.height]")
+        sides = {"left": x < 0, "right": x > width, "above": y < 0, "below": y > height}
+        return next((side for side, is_beyond in sides.items() if is_beyond), "inside")
 
     def mouse(self, event, x, y):
         self.call("Input.dispatchMouseEvent", type=event, x=x, y=y, button="left", clickCount=1)
@@ -98,6 +112,37 @@ def a_drop_above_the_window_books_no_van(tab):
     tab.expect_windows(CITY)
 
 
+def a_drop_on_a_house_counts_only_inside_the_window(tab):
+    # A house is off to the left or the right only once the page has been pinched larger.
+    for side, width, height, scale, letter, landing, moved in [
+        ("above", 1280, 240, 1, "W, letter 1 of WEEDY", "R, letter 2 of TRUST", CITY),
+        ("below", 1280, 240, 1, "T, letter 1 of TRUST", "E, letter 2 of WEEDY", CITY),
+        ("left", 1280, 800, 2, "U, letter 1 of UPON", "L, letter 2 of CLAY", CITY),
+        ("right", 1280, 800, 2, "C, letter 1 of CLAY", "P, letter 2 of UPON", CITY),
+        ("inside", 1280, 800, 2, "U, letter 1 of UPON", "K, letter 5 of STOCK",
+         CITY.replace("STOCK UPON", "STOCKU PON")),
+    ]:
+        print(f"dropping {side}")
+        tab.open_city(width, height, scrolled=0)
+        tab.pinch_in_on(letter, scale)
+        tab.lift(letter)
+        x, y = tab.middle_of(landing)
+        assert tab.side_of(x, y) == side, f"the house is {tab.side_of(x, y)}"
+        tab.drop(x + 5, y)
+        tab.expect_windows(moved)
+
+
+def a_drag_near_an_edge_or_past_it_scrolls_to_a_house(tab):
+    for y in [5, -50]:
+        tab.open_city(600, 700, scrolled=400)
+        tab.lift("C, letter 1 of CLAY")
+        tab.mouse("mouseMoved", 70, y)
+        tab.wait_until("scrollY == 0")
+        x, y = tab.middle_of("T, letter 1 of TRUST")
+        tab.drop(x + 10, y)
+        tab.expect_windows(CITY.replace("TRUST", "TCRUST").replace("CLAY", "LAY"))
+
+
 class QuietFiles(http.server.SimpleHTTPRequestHandler):
     def log_message(self, *_):
         pass
@@ -118,5 +163,7 @@ with tempfile.TemporaryDirectory(ignore_cleanup_errors=True) as profile:
     tab = Tab(chromium, profile)
     try:
         a_drop_above_the_window_books_no_van(tab)
+        a_drop_on_a_house_counts_only_inside_the_window(tab)
+        a_drag_near_an_edge_or_past_it_scrolls_to_a_house(tab)
     finally:
         tab.close()

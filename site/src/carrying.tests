@@ -1,4 +1,4 @@
-import test_tabs { BrowserTab, css, open_tab, wait }
+import test_tabs { BrowserTab, css, open_tab, role, wait }
 import ./playing { is_holding, plan_a_win, send, windows }
 
 with test_tabs
@@ -156,5 +156,28 @@ test "any drop on the desk leaves the plan alone, and the same drop in plain sig
   send(tab, "A, letter 2 of PAL", "SIN into AIN")
   expect drop_on_sin(tab, letter) == is_hidden
   expect windows(tab).join(" ") == if is_hidden { "SLAD PL AIN" } else { in_plain_sight }
+  expect not is_holding(tab)
+}
+
+// A hint's message is in front of RISE, and the notice that nothing was saved is in front of WEEDY.
+test "a drop on a message leaves the plan alone, and the same drop once it's gone doesn't" {
+  set_time_limit(120s)
+  (message, width, height) = each((css(".toast"), 600, 700), (role(:alert), 1280, 520))
+  is_dismissed = each(false, true)
+  tab = open_tab("/?town=city-1")
+  tab.resize(width, height)
+  tab.set_storage_full(message == role(:alert))
+  tab.click("Hint")
+  if message == css(".toast") { tab.scroll_by(map(), 0.0, 400.0) } else { tab.click("OK") }
+  wait(500ms)
+  cover = tab.bounding_box(message)
+  if is_dismissed { tab.click("Dismiss") }
+
+  tab.hover("C, letter 1 of CLAY")
+  tab.pointer_down()
+  page = tab.bounding_box(css("main"))
+  tab.point_at(css("main"), cover.x + cover.width / 2.0 - page.x, cover.y + 10.0 - page.y)
+  tab.pointer_up()
+  expect windows(tab)[4] == if is_dismissed { "LAY" } else { "CLAY" }
   expect not is_holding(tab)
 }
