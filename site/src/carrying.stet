@@ -51,14 +51,21 @@ fn follow() {
   hand.aim_at(gap_under(point))
 }
 
-// On a phone, the desk hides some of the houses, and nothing can be dropped on those.
+// Nothing can be dropped on a house that's outside the window, or behind the desk or a message.
 fn house_under(point: Point) -> Size? {
-  if is_over_desk() { none } else { screen.layout.house_at(point) }
+  if is_map_in_sight(@drag.pointer.x, @drag.pointer.y) {
+    screen.layout.house_at(point)
+  } else {
+    none
+  }
 }
 
-fn is_over_desk() -> Bool {
-  desk = page.rect(".desk") else return false
-  @drag.pointer.y > desk.y and @drag.pointer.x < desk.x + desk.width
+fn is_map_in_sight(x: F64, y: F64) -> Bool {
+  // This is the part of the page that the window shows, which a pinch makes smaller.
+  shown = window.visual_viewport else return false
+  0.0 <= x - shown.offset_left < shown.width
+    and 0.0 <= y - shown.offset_top < shown.height
+    and document.element_from_point(x, y)?.closest("div.map") is not none
 }
 
 fn gap_under(point: Point) -> Aim? {
