@@ -1,7 +1,7 @@
 import json
 import test_tabs { BrowserTab, css, open_blank_tab, open_tab, wait }
 import ./places { Scale }
-import ./playing { is_holding, plan_a_win, ring, ring_and_wait, send, windows }
+import ./playing { is_holding, plan_a_win, ring, ring_and_wait, send, turn_pal_into_all, windows }
 
 with test_tabs
 
@@ -195,4 +195,29 @@ test "work that couldn't be saved stays on the map, whatever another tab saves" 
   tab.store(:local, "journal", `{"last_visited":"hamlet-2"}`, is_heard: each(true, false))
   send(tab, "S, letter 1 of SIN", "LAD into SLAD")
   expect windows(tab) == ["SLAD", "AL", "PIN"]
+}
+
+fn says_unsaved(tab: BrowserTab) -> Bool {
+  tab.screen().contains("Your changes couldn't be saved on this device.")
+}
+
+test "once there's room, a tab saves its win beside what another tab has saved" {
+  set_time_limit(120s)
+  tab = open_tab("/")
+  tab.set_storage_full(true)
+  send(tab, "P, letter 1 of PAL", "SIN into SPIN")
+  expect says_unsaved(tab)
+  tab.set_storage_full(false)
+  other = open_tab("/?town=hamlet-2")
+  other.set_frame_rate(4)
+  send(other, "F, letter 1 of FAT", "MIX into MFIX")
+  send(tab, "S, letter 1 of SIN", "LAD into SLAD")
+  expect not says_unsaved(tab)
+
+  turn_pal_into_all(tab)
+  ring_and_wait(tab)
+  tab.reload()
+  expect windows(tab) == ["SAD", "ALL", "PIN"] and awards(tab) == ["hamlet-1 grand_loop"]
+  tab.visit("/?town=hamlet-2")
+  expect windows(tab) == ["MFIX", "RUB", "AT"]
 }
