@@ -221,3 +221,89 @@ test "once there's room, a tab saves its win beside what another tab has saved" 
   tab.visit("/?town=hamlet-2")
   expect windows(tab) == ["MFIX", "RUB", "AT"]
 }
+
+type Work = a_van | a_hint | forgetting | a_win | a_win_and_away | muting
+
+fn do_work(tab: BrowserTab, work: Work) {
+  match work {
+    :a_van => tab.click("Cancel the van from LAD to PAL")
+    :a_hint => tab.click("Hint")
+    :forgetting => tab.click("Forget hints")
+    :a_win => {
+      ring_and_wait(tab)
+      tab.click("Back to morning")
+    }
+    :a_win_and_away => {
+      ring_and_wait(tab)
+      tab.click("On to a village")
+    }
+    :muting => tab.click("Mute")
+  }
+}
+
+// The other tab saves a plan, a hint and an award in a town of its own.
+fn save_elsewhere(tab: BrowserTab, is_heard: Bool) {
+  entry =
+    `"city-9":{"vans":[{"from":0,"leaver":0,"to":1,"gap":0}],"dreamers":[3],"award":"lights_on"},`
+  text = tab.stored(:local, "journal") else panic("no journal is saved")
+  tab.store(
+    :local,
+    "journal",
+    text.replace(`"entries":{`, `"entries":{` + entry),
+    is_heard: is_heard,
+  )
+}
+
+// Gives all that's saved after some work, another tab's save and one more change.
+fn saved_after(work: Work, was_full: Bool, is_heard: Bool) -> (Journal, Text?) {
+  tab = open_blank_tab(browser: if was_full { "full" } else { "roomy" })
+  tab.store(:local, "journal", two_winning_plans)
+  tab.visit("/")
+  tab.press("h")
+  tab.set_storage_full(was_full)
+  do_work(tab, work)
+  expect says_unsaved(tab) == was_full
+  tab.set_storage_full(false)
+  save_elsewhere(tab, is_heard)
+  tab.press("h")
+  expect not says_unsaved(tab)
+  kept = (saved_journal(tab), tab.stored(:local, "sound"))
+  tab.close()
+  kept
+}
+
+test "after the next change, it's as if storage had never been full, whatever was done meanwhile" {
+  set_time_limit(120s)
+  (work, is_heard) = (each(Work.all), each(true, false))
+  expect saved_after(work, true, is_heard) == saved_after(work, false, is_heard)
+}
+
+test "if two tabs changed one town, it keeps the plan that's saved last, and the better award" {
+  set_time_limit(120s)
+  (tab, winner) = (open_ready_to_win(), each("first", "second"))
+  tab.set_storage_full(true)
+  if winner == "first" { do_work(tab, :a_win) }
+  tab.press_in("Cancel the van from LAD to PAL", "enter")
+  tab.set_storage_full(false)
+  other = open_tab("/")
+  if winner == "second" { do_work(other, :a_win) }
+  other.click("Clear")
+  expect windows(tab) == ["SLAD", "AL", "PIN"]
+
+  tab.press("h")
+  expect windows(other) == ["SLAD", "AL", "PIN"] and not says_unsaved(tab)
+  tab.reload()
+  expect windows(tab) == ["SLAD", "AL", "PIN"] and awards(tab) == ["hamlet-1 grand_loop"]
+}
+
+test "a tab that couldn't save still hears that another has forgotten the hints" {
+  (tab, other) = (open_tab("/"), open_tab("/"))
+  tab.click("Hint")
+  tab.set_storage_full(true)
+  tab.click("Hint")
+  tab.set_storage_full(false)
+  other.click("Forget hints")
+  expect tab.count(css(".dream")) == 0
+  tab.click("Hint")
+  expect other.texts(css(".dream")) == ["SAD"]
+}
