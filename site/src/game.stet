@@ -3,14 +3,22 @@ import router
 import storage
 import widgets/toasts
 import ./hints { dream, next_dreamer }
-import ./journal { Journal }
+import ./journal { Journal, merged }
 import ./places { Place, first_place }
 import ./plan { Plan, Van }
+import ./sound
 import ./visit { Visit }
 
-live slot = storage.slot("journal", Journal(), on.outside_change: follow_other_tab())
+// A slot stops hearing other tabs once its save has failed, so one slot only reads and one only
+// writes.
+live reader = storage.slot("journal", Journal(), on.outside_change: follow_storage())
+live writer = storage.slot("journal", Journal())
 
-pub live saved = @slot.value
+// What was in storage when this tab last read it.
+var last_stored = @reader.value
+
+// That, and any of this tab's work that's still waiting for room.
+pub var saved = @reader.value
 
 pub var today =
   @saved.resume(linked_place() else Place.from_code(@saved.last_visited) else first_place)
@@ -23,12 +31,14 @@ pub live dreamers = @saved.entry(@place).dreamers
 pub live next_hint = next_dreamer(@town, @plan, @dreamers)
 
 // The plan on the map is the one that a reload would bring back.
-tested claim @slot.has_failed or @plan == Plan(@plan.words).with_vans(@saved.entry(@place).vans)
+tested claim @writer.has_failed
+  or @plan == Plan(@plan.words).with_vans(@reader.value.entry(@place).vans)
 
 pub fn linked_place() -> Place? { Place.from_code(try router.query("town")) }
 
 pub fn open(destination: Place) {
-  @slot.change(it => it.record_arrival(destination))
+  catch_up()
+  save(it => it.record_arrival(destination))
   if destination != @place { @today = @saved.resume(destination) }
 }
 
@@ -42,8 +52,8 @@ pub fn step_back() { change_plan(it => it.step_back()) }
 
 pub fn give_hint() {
   catch_up()
-  (here, some(house)) = (@place, @next_hint) else return
-  @slot.change(it => it.record_hint(here, house))
+  house = @next_hint else return
+  save(it => it.record_hint(@place, house))
   announce_hint("In one plan that works, {@plan.name_of(house)} becomes {dream(@town, house)}.")
 }
 
@@ -55,8 +65,8 @@ action announce_hint(message: Text) {
 }
 
 pub fn forget_hints() {
-  here = @place
-  @slot.change(it => it.forget_hints(here))
+  catch_up()
+  save(it => it.forget_hints(@place))
 }
 
 // This is a task because another tab can forget the hints too.
@@ -71,8 +81,7 @@ pub fn send_vans() { @today.ring_bell() }
 pub fn fall_night() {
   catch_up()
   @today.fall_night()
-  tonight = @today
-  @slot.change(it => it.record_award(tonight))
+  save(it => it.record_award(@today))
 }
 
 pub fn return_to_morning() { @today.return_to_morning() }
@@ -80,12 +89,32 @@ pub fn return_to_morning() { @today.return_to_morning() }
 fn change_plan(make_change: fn(edit Visit)) {
   catch_up()
   make_change(edit @today)
-  planned = @today
-  @slot.change(it => it.record_plan(planned))
+  save(it => it.record_plan(@today))
+}
+
+// This writes the whole journal, so a save that works makes up for any that didn't.
+fn save(record: fn(edit Journal)) {
+  record(edit @saved)
+  @writer.set(@saved)
+  if @writer.has_failed { return }
+
+  // The reader would otherwise hear of this save only a moment later.
+  catch_up()
+  sound.save_if_failed()
 }
 
 // Another tab may have saved something that this one hasn't heard of. So this comes before anything
 // that's worked out from `today` or `saved` and then stored.
-fn catch_up() { @slot.read_again() }
+fn catch_up() { @reader.read_again() }
 
-fn follow_other_tab() { @today.follow_saved(@saved.entry(@place).vans) }
+fn follow_storage() {
+  if @reader.found is some(theirs) {
+    @saved = merged(@last_stored, @saved, theirs, @place)
+  } else if not @writer.has_failed {
+    // The journal was erased or spoiled. If a save has failed, that may have been to make room.
+    @saved = Journal()
+  }
+
+  @last_stored = @reader.value
+  @today.follow_saved(@saved.entry(@place).vans)
+}

@@ -296,7 +296,46 @@ test "if two tabs changed one town, it keeps the plan that's saved last, and the
   expect windows(tab) == ["SLAD", "AL", "PIN"] and awards(tab) == ["hamlet-1 grand_loop"]
 }
 
+test "in a town that a tab has left, its unsaved plan gives way to another tab's, but not its award" {
+  set_time_limit(120s)
+  tab = open_ready_to_win()
+  tab.set_storage_full(true)
+  do_work(tab, :a_win)
+  do_work(tab, :a_van)
+  tab.click("Towns")
+  tab.click("2, Serif Green, not begun")
+  tab.set_storage_full(false)
+  other = open_tab("/?town=hamlet-1")
+  other.click("Clear")
+  tab.press("h")
+  other.reload()
+  expect windows(other) == ["LAD", "PAL", "SIN"] and awards(other) == ["hamlet-1 grand_loop"]
+}
+
+test "erasing the journal starts every town afresh, unless that makes room for unsaved work" {
+  set_time_limit(120s)
+  (tab, was_full) = (open_ready_to_win(), each(false, true))
+  tab.set_storage_full(was_full)
+  do_work(tab, :a_win)
+  tab.set_storage_full(false)
+  tab.store(:local, "journal", none)
+  tab.press("h")
+  tab.reload()
+  expect windows(tab) == if was_full { ["SAD", "ALL", "PIN"] } else { ["LAD", "PAL", "SIN"] }
+  expect awards(tab).size == if was_full { 1 } else { 0 }
+}
+
+test "a save that crossed with this tab's win doesn't take the award away" {
+  set_time_limit(120s)
+  tab = open_ready_to_win()
+  do_work(tab, :a_win)
+  tab.store(:local, "journal", other_tabs_work, is_heard: each(true, false))
+  tab.press("h")
+  expect windows(tab) == ["LAD", "AL", "SPIN"] and awards(tab) == ["hamlet-1 grand_loop"]
+}
+
 test "a tab that couldn't save still hears that another has forgotten the hints" {
+  set_time_limit(120s)
   (tab, other) = (open_tab("/"), open_tab("/"))
   tab.click("Hint")
   tab.set_storage_full(true)

@@ -16,7 +16,7 @@ pub data Entry is Json { vans: List<Van> = [], dreamers: List<Size> = [], award:
 
 // Places are saved by their codes.
 pub type Journal { entries: Map<Text, Entry> = Map(), pub readonly last_visited: Text = "" }
-  // There's no other way to gain an award, or to lose one.
+  // No other method gains an award, or loses one.
   claim every method except [record_award] {
     every place: Place { @entry(place).award == (old self).entry(place).award }
   }
@@ -43,7 +43,9 @@ fn Entry.grant(edit self, award: Award) {
   if Int(award) > Int(@award) { @award = award }
 }
 
-pub fn Journal.entry(self, place: Place) -> Entry { @entries.get(place.code()) else Entry {} }
+pub fn Journal.entry(self, place: Place) -> Entry { @entry_at(place.code()) }
+
+fn Journal.entry_at(self, code: Str) -> Entry { @entries.get(code) else Entry {} }
 
 pub spec fn agree_elsewhere(a: Journal, b: Journal, here: Place) -> Bool {
   every other: Place { other == here or a.entry(other) == b.entry(other) }
@@ -102,6 +104,90 @@ pub fn Journal.record_award(edit self, today: Visit) {
 
   if today.hour != :night { return }
   @entries.get_or_insert(today.place.code(), Entry {}).grant(award_for(today.plan))
+}
+
+spec fn is_fair_merge(
+  base: Entry,
+  ours: Entry,
+  theirs: Entry,
+  is_open: Bool,
+  joined: Entry,
+) -> Bool {
+  // Neither tab loses an award, and none is made up.
+  has_better_award = Int(joined.award) == max(Int(ours.award), Int(theirs.award))
+
+  // A plan that both have changed stays ours in the open town, and is theirs in any other.
+  has_right_plan = match (ours.vans != base.vans, theirs.vans != base.vans) {
+    (false, _) => joined.vans == theirs.vans
+    (true, false) => joined.vans == ours.vans
+    (true, true) => if is_open { joined.vans == ours.vans } else { joined.vans == theirs.vans }
+  }
+
+  // Hints that only one tab has taken or forgotten are that tab's.
+  has_right_hints = (ours.dreamers != base.dreamers or joined.dreamers == theirs.dreamers)
+    and (theirs.dreamers != base.dreamers or joined.dreamers == ours.dreamers)
+
+  has_better_award and has_right_plan and has_right_hints
+}
+
+// Joins what this tab has to what another has saved. Both began from `base`, so whatever `ours` has
+// changed since then is work that couldn't be saved.
+pub fn merged(base: Journal, ours: Journal, theirs: Journal, open_place: Place) -> Journal {
+  claim every place: Place {
+    is_fair_merge(
+      base.entry(place),
+      ours.entry(place),
+      theirs.entry(place),
+      place == open_place,
+      result.entry(place),
+    )
+  }
+
+  open_code = open_place.code()
+  codes = base.entries.keys() + ours.entries.keys()
+  var joined = copy theirs
+  for at, code in codes {
+    invariant every other: Text {
+      if codes[..at].has(other) {
+        is_fair_merge(
+          base.entry_at(other),
+          ours.entry_at(other),
+          theirs.entry_at(other),
+          other == open_code,
+          joined.entry_at(other),
+        )
+      } else {
+        joined.entry_at(other) == theirs.entry_at(other)
+      }
+    }
+
+    entry = merged_entry(
+      base.entry_at(code),
+      ours.entry_at(code),
+      theirs.entry_at(code),
+      code == open_code,
+    )
+    if entry != joined.entry_at(code) { joined.entries[code] = entry }
+  }
+
+  if ours.last_visited != base.last_visited { joined.last_visited = ours.last_visited }
+  joined
+}
+
+fn merged_entry(base: Entry, ours: Entry, theirs: Entry, is_open: Bool) -> Entry {
+  claim is_fair_merge(base, ours, theirs, is_open, result)
+
+  var joined = copy theirs
+  joined.grant(ours.award)
+  if ours.vans != base.vans and (is_open or theirs.vans == base.vans) { joined.vans = ours.vans }
+
+  // Hints are only ever added at the end, so a list that begins otherwise has been forgotten since.
+  if ours.dreamers != base.dreamers and theirs.dreamers.starts_with(base.dreamers) {
+    added = theirs.dreamers[base.dreamers.size..]
+    joined.dreamers = ours.dreamers + added.filter(house => not ours.dreamers.has(house))
+  }
+
+  joined
 }
 
 pub fn Journal.resume(self, place: Place) -> Visit {

@@ -37,3 +37,20 @@ test "an award waits for night, stays in its town, and outlasts a worse night" {
   played.record_award(today)
   expect not today.is_won() and played.entry(first_place).award == :grand_loop
 }
+
+fn merged_hints(base: List<Size>, ours: List<Size>, theirs: List<Size>) -> List<Size> {
+  merged_entry(
+    Entry { dreamers: base },
+    Entry { dreamers: ours },
+    Entry { dreamers: theirs },
+    true,
+  ).dreamers
+}
+
+test "two tabs' hints are joined, without those that either has forgotten" {
+  expect merged_hints([0], [0, 1], [0, 2]) == [0, 1, 2]
+  expect merged_hints([0], [0, 1], [0, 1]) == [0, 1]
+  expect merged_hints([0], [], [0, 2]) == [2]
+  expect merged_hints([0], [0, 1], []) == []
+  expect merged_hints([0], [0, 1], [2]) == [2]
+}

@@ -18,6 +18,11 @@ var audio: AudioContext? = none
 
 pub fn toggle() { @setting.set(not @is_on) }
 
+// The notice that something wasn't saved stays up until this setting has been saved too.
+pub fn save_if_failed() {
+  if @setting.has_failed { @setting.set(@is_on) }
+}
+
 // Each house has a note of its own.
 pub fn doorbell(house: Size, delay_seconds: F64 = 0.0) {
   semitones = F64(pentatonic_scale[house % pentatonic_scale.size])
