@@ -346,3 +346,20 @@ test "a tab that couldn't save still hears that another has forgotten the hints"
   tab.click("Hint")
   expect other.texts(css(".dream")) == ["SAD"]
 }
+
+const started_afresh = "Your saved towns couldn't be read, so the game has started afresh."
+const van_from_nowhere = `{"entries":{"hamlet-1":{"vans":[{"from":-1,"leaver":0,"to":1,"gap":0}]}}}`
+
+test "the player is told of a save that can't be read, on that visit alone" {
+  set_time_limit(120s)
+  tab = open_blank_tab()
+  tab.store(:local, "journal", van_from_nowhere)
+  tab.visit("/")
+  expect windows(tab) == ["LAD", "PAL", "SIN"] and tab.is_visible(started_afresh)
+  expect tab.stored(:local, "journal.unread") == van_from_nowhere
+  send(tab, "P, letter 1 of PAL", "SIN into SPIN")
+  expect tab.is_visible(started_afresh)
+  tab.reload()
+  expect windows(tab) == ["LAD", "AL", "SPIN"] and not tab.is_visible(started_afresh)
+  expect not open_tab("/", browser: "new").is_visible(started_afresh)
+}
