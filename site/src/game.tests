@@ -363,3 +363,30 @@ test "the player is told of a save that can't be read, on that visit alone" {
   expect windows(tab) == ["LAD", "AL", "SPIN"] and not tab.is_visible(started_afresh)
   expect not open_tab("/", browser: "new").is_visible(started_afresh)
 }
+
+// The text is there when the page opens, with or without room to set it aside, or it comes later.
+type Spoiling = before | before_and_full | heard | missed
+
+test "however a save is spoiled, its text is kept, and that's said once until it's dismissed" {
+  set_time_limit(120s)
+  (text, spoiling) = (each(van_from_nowhere, `{"entries":`, ""), each(Spoiling.all))
+  is_late = spoiling is :heard | :missed
+  tab = open_blank_tab()
+  tab.store(:local, "journal", if is_late { two_winning_plans } else { text })
+  tab.set_storage_full(spoiling == :before_and_full)
+  tab.visit("/")
+  expect tab.is_visible(started_afresh) != is_late
+  if is_late {
+    tab.store(:local, "journal", text, is_heard: spoiling == :heard)
+  }
+
+  tab.set_storage_full(false)
+  tab.press("h")
+  wait(1m)
+  expect windows(tab) == ["LAD", "PAL", "SIN"] and tab.stored(:local, "journal.unread") == text
+  expect tab.count(css(".toast"), showing: started_afresh) == 1
+
+  tab.click("Dismiss")
+  tab.press("h")
+  expect not tab.is_visible(started_afresh)
+}
