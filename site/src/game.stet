@@ -20,6 +20,9 @@ var last_stored = @reader.value
 // That, and any of this tab's work that's still waiting for room.
 pub var saved = @reader.value
 
+// This is a var because the first save replaces the text that couldn't be read.
+var has_started_afresh = @reader.is_unreadable
+
 pub var today =
   @saved.resume(linked_place() else Place.from_code(@saved.last_visited) else first_place)
 
@@ -111,10 +114,17 @@ fn follow_storage() {
   if @reader.found is some(theirs) {
     @saved = merged(@last_stored, @saved, theirs, @place)
   } else if not @writer.has_failed {
-    // The journal was erased or spoiled. If a save has failed, that may have been to make room.
+    // The journal was erased. If a save has failed, that may have been to make room.
     @saved = Journal()
   }
 
   @last_stored = @reader.value
   @today.follow_saved(@saved.entry(@place).vans)
+}
+
+task mention_fresh_start {
+  run while @has_started_afresh
+
+  message = "Your saved towns couldn't be read, so the game has started afresh."
+  toasts.show(message, kind: :warning, duration: 0s)
 }

@@ -367,7 +367,7 @@ test "the player is told of a save that can't be read, on that visit alone" {
 // The text is there when the page opens, with or without room to set it aside, or it comes later.
 type Spoiling = before | before_and_full | heard | missed
 
-test "however a save is spoiled, its text is kept, and that's said once until it's dismissed" {
+test "however a save is spoiled, its text is kept, and the page says so just if it starts afresh" {
   set_time_limit(120s)
   (text, spoiling) = (each(van_from_nowhere, `{"entries":`, ""), each(Spoiling.all))
   is_late = spoiling is :heard | :missed
@@ -375,7 +375,6 @@ test "however a save is spoiled, its text is kept, and that's said once until it
   tab.store(:local, "journal", if is_late { two_winning_plans } else { text })
   tab.set_storage_full(spoiling == :before_and_full)
   tab.visit("/")
-  expect tab.is_visible(started_afresh) != is_late
   if is_late {
     tab.store(:local, "journal", text, is_heard: spoiling == :heard)
   }
@@ -383,9 +382,16 @@ test "however a save is spoiled, its text is kept, and that's said once until it
   tab.set_storage_full(false)
   tab.press("h")
   wait(1m)
-  expect windows(tab) == ["LAD", "PAL", "SIN"] and tab.stored(:local, "journal.unread") == text
-  expect tab.count(css(".toast"), showing: started_afresh) == 1
+  expect tab.stored(:local, "journal.unread") == text
 
+  // A tab that was already open still has the towns, and saves them again.
+  if is_late {
+    expect windows(tab) == ["SAD", "ALL", "PIN"] and not tab.is_visible(started_afresh)
+    return
+  }
+
+  expect windows(tab) == ["LAD", "PAL", "SIN"]
+  expect tab.count(css(".toast"), showing: started_afresh) == 1
   tab.click("Dismiss")
   tab.press("h")
   expect not tab.is_visible(started_afresh)
