@@ -24,7 +24,7 @@ button:enabled:hover, .button:hover { background: var(--rule) }
   .advice { width: 100%; min-height: 2lh; font-size: 0.95rem }
   .advice:has(+ .forget) { width: calc(100% - 6.5rem) }
   .forget { flex: none; align-self: end; width: 6rem; padding-inline: 0 }
-  .tools button, .forget { flex-direction: column; gap: 0; font-size: 0.8rem }
+  .tools button, .forget { flex-direction: column; gap: 0; min-height: 2.8rem; font-size: 0.8rem }
   .brass { min-height: 2.8rem; font-size: 1rem }
 }
 
