@@ -1,5 +1,5 @@
 import test_tabs { css, open_tab }
-import ./playing { advice, ring_and_wait, send, turn_pal_into_all, windows }
+import ./playing { advice, ring_and_wait, send, signs, turn_pal_into_all, windows }
 
 with test_tabs
 
@@ -47,4 +47,24 @@ test "a whole city moves" {
 test "clicking around at random breaks nothing" {
   set_time_limit(120s)
   open_tab("/?town=village-2").run_random_steps(40)
+}
+
+test "ADS, ALL and PIN win the first town" {
+  set_time_limit(120s)
+  tab = open_tab("/")
+  send(tab, "P, letter 1 of PAL", "SIN into PSIN")
+  send(tab, "S, letter 1 of SIN", "LAD into LADS")
+  turn_pal_into_all(tab)
+  expect windows(tab) == ["ADS", "ALL", "PIN"]
+  expect signs(tab) == ["✓ new word", "✓ new word", "✓ new word"]
+  ring_and_wait(tab)
+  expect advice(tab) == "Every light is on, and the vans drove one grand loop!"
+}
+
+test "FROST can become FOIST" {
+  set_time_limit(120s)
+  tab = open_tab("/?town=borough-38")
+  send(tab, "R, letter 2 of FROST", "TOWN into TROWN")
+  send(tab, "I, letter 3 of PAIR", "FROST into FOIST")
+  expect windows(tab)[2] == "FOIST" and signs(tab)[2] == "✓ new word"
 }

@@ -23,3 +23,7 @@ test "each word is listed once, in capitals, and has three to five letters" {
     expect 3 <= word.size <= 5 and word.all(letter => letter is 'A'..='Z')
   }
 }
+
+test "the words that players have missed are accepted" {
+  expect is_word(each("ADS", "FOIST", "DATER", "MILER", "HAVES", "IDS", "DOS", "SKA", "EMO", "MED"))
+}
