@@ -32,14 +32,14 @@ pub fn keeping(all_wins: [Plan], plan: Plan) -> List<Plan> {
   all_wins.filter(win => plan.vans.all(booked => win.vans.has(booked)))
 }
 
-// Most of its vans come from one or two wins, since vans that are drawn blindly hardly ever can win.
+// Some of its vans come from two wins, since vans that are drawn blindly hardly ever can win.
 pub fn draw_plan(all_wins: [Plan], edit rng: Rng) -> Plan {
   var plan = Plan(all_wins[0].words)
   vans = all_wins[rng.below(all_wins.size)].vans + all_wins[rng.below(all_wins.size)].vans
-  houses = plan.words.size
-  for _ in 0..rng.below(2 * houses) {
-    stray = van(rng.below(houses), rng.below(5), rng.below(houses), rng.below(6))
-    plan.book(if rng.below(5) == 0 { stray } else { vans[rng.below(vans.size)] })
+  (houses, strays_in_four) = (plan.words.size, rng.below(4))
+  for _ in 0..rng.below(3 * houses) {
+    stray = van(rng.below(houses), rng.below(4), rng.below(houses), rng.below(5))
+    plan.book(if rng.below(4) < strays_in_four { stray } else { vans[rng.below(vans.size)] })
   }
 
   plan
