@@ -4,6 +4,7 @@ import ./dictionary { spelled }
 import ./nightfall { Outlook, lights_up, outlook }
 import ./plan { Plan }
 import ./rooms { word_so_far }
+import ./visit { Answer }
 
 fn houses_with(plan: Plan, wanted: Outlook) -> List<Size> {
   plan.houses().filter(house => outlook(plan, house) == wanted)
@@ -28,6 +29,17 @@ pub fn next_step(plan: Plan) -> Text {
     [] => "Every house has a new word. Ring the bell!"
     [house] => "{plan.name_of(house)} is left out. Send a letter there to bring it into a loop."
     else => "That loop is closed. Start another among the houses that are left."
+  }
+}
+
+pub fn in_words(answer: Answer, plan: Plan) -> Text {
+  match answer {
+    :verdict(:wins) => "This plan wins. Ring the bell!"
+    :verdict(:can_win_grandly) => "This plan can still win, and as a grand loop."
+    :verdict(:can_win) => "This plan can still win, but not as a grand loop."
+    :verdict(:cannot_win([van])) =>
+      "This plan can't win. Cancel the {Char(plan.cargo(van))} from {plan.name_of(van.from)}."
+    :verdict(:cannot_win(marked)) => "This plan can't win. Cancel the {marked.size} marked vans."
   }
 }
 

@@ -9,7 +9,7 @@
 
 .advice { min-height: 3lh; font: 1.05rem/1.35 var(--font-heading) }
 .tools { display: flex; gap: 0.4rem; margin: 0; padding: 0; border: 0 }
-.tools button { flex: 1; padding-inline: 0.5rem }
+.tools button { flex: 1; flex-direction: column; gap: 0; min-height: 2.8rem; padding-inline: 0.5rem; font-size: 0.8rem }
 
 button, .button { background: color-mix(in oklab, var(--rule) 60%, var(--paper)) }
 button:enabled:hover, .button:hover { background: var(--rule) }
@@ -24,7 +24,7 @@ button:enabled:hover, .button:hover { background: var(--rule) }
   .advice { width: 100%; min-height: 2lh; font-size: 0.95rem }
   .advice:has(+ .forget) { width: calc(100% - 6.5rem) }
   .forget { flex: none; align-self: end; width: 6rem; padding-inline: 0 }
-  .tools button, .forget { flex-direction: column; gap: 0; min-height: 2.8rem; font-size: 0.8rem }
+  .forget { flex-direction: column; gap: 0; min-height: 2.8rem; font-size: 0.8rem }
   .brass { min-height: 2.8rem; font-size: 1rem }
 }
 

@@ -1,12 +1,13 @@
 // What to do next, and the buttons to do it with.
 import icons { Icon }
-import ./advice { evening_report, next_step }
+import ./advice { evening_report, in_words, next_step }
 import ./day
 import ./game
 import ./hand
 import ./travel { link_to }
 
 live message = match (day.hour, hand.held) {
+  (:morning, none) if game.today.answer is some(answer) => in_words(answer, game.plan)
   (:morning, none) => next_step(game.plan)
   (:morning, some(tenant)) =>
     "Where will {Char(tenant.letter(game.plan))} live? Pick a gap in another house."
@@ -40,6 +41,7 @@ view PlanningButtons() {
     <button disabled={game.next_hint is none} on.click={game.give_hint()}>
       <Icon name={icons.lightbulb}/>"Hint"
     </button>
+    <button on.click={game.check()}><Icon name={icons.search_check}/>"Check"</button>
   </fieldset>
   <button class="brass" disabled={not day.can_ring} on.click={day.ring_bell()}>
     <Icon name={icons.bell_ring}/>"Ring the bell"

@@ -53,6 +53,11 @@ pub fn clear() { change_plan(it => it.clear()) }
 
 pub fn step_back() { change_plan(it => it.step_back()) }
 
+pub fn check() {
+  catch_up()
+  @today.check()
+}
+
 pub fn give_hint() {
   catch_up()
   house = @next_hint else return

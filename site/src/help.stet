@@ -31,6 +31,10 @@ pub view Help(on.close) {
       <strong>"grand loop"</strong>
       " through all its houses."
     </p>
+    <p>
+      <strong>"Check"</strong>
+      " tells you whether your plan can still win. It costs nothing, and gives no word away."
+    </p>
     <details class="wide-only">
       <summary>"Playing by keyboard"</summary>
       <p>"Tab and the arrow keys go between letters and gaps, and Enter picks one."</p>

@@ -5,12 +5,13 @@ import ./game
 import ./hand
 import ./screen
 
-pub type Shortcut = put_back | undo | hint | ring_bell
+pub type Shortcut = put_back | undo | hint | check | ring_bell
 
 pub const commands: List<Command<Shortcut>> = [
   Command { id: :put_back, label: "Put a letter back", keys: "escape" },
   Command { id: :undo, label: "Undo", keys: "mod+z" },
   Command { id: :hint, label: "Hint", keys: "h" },
+  Command { id: :check, label: "Check", keys: "c" },
   Command { id: :ring_bell, label: "Ring the bell", keys: "b" },
 ]
 
@@ -20,8 +21,8 @@ pub fn run_shortcut(event: KeyEvent) {
   if day.hour != :morning { return }
   shortcut = @listener.press(event, commands) else return
 
-  // A key that's held down would give the whole town away.
-  if shortcut == :hint and event.repeat { return }
+  // A key that's held down would give the whole town away, or keep the page busy searching.
+  if shortcut is :hint | :check and event.repeat { return }
 
   // The focus may be on a gap, and the gaps go when the letter is put back.
   if hand.held is some(tenant) { Window.focus(tenant.element_id()) }
@@ -30,6 +31,7 @@ pub fn run_shortcut(event: KeyEvent) {
     :put_back => {}
     :undo => game.step_back()
     :hint => game.give_hint()
+    :check => game.check()
     :ring_bell => day.ring_bell()
   }
 }

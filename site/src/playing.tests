@@ -49,3 +49,19 @@ pub fn ring_and_wait(tab: BrowserTab) {
   ring(tab)
   wait(5s)
 }
+
+pub fn check(tab: BrowserTab) -> Text {
+  tab.click("Check")
+  advice(tab)
+}
+
+// In village-3, these two vans make SILT and TOLD, and leave the other houses no way to win.
+pub fn send_t_to_sold(tab: BrowserTab) { send_to_gap(tab, "T, letter 1 of TILT", "SOLD", 0) }
+
+pub fn send_s_to_tilt(tab: BrowserTab) { send_to_gap(tab, "S, letter 1 of SOLD", "TILT", 0) }
+
+// This counts the gaps that show, from 0, since two of them can have the same label.
+pub fn send_to_gap(tab: BrowserTab, letter: Str, house: Str, gap: Int) {
+  tab.click(letter)
+  tab.click(css(".house[aria-label='{house}'] .gap:nth-child({gap + 1} of .gap)"))
+}

@@ -1,17 +1,22 @@
-// A day in one town: the player's plan for it, the steps that can be undone, and the hour.
+// A day in one town: the player's plan for it, the steps that can be undone, the hour, and the
+// latest answer to a call for help.
 import extra/undo
 import ./nightfall { has_moved_well, is_complete, lights_up, wins }
 import ./places { Place }
 import ./plan { Plan, Van, after_booking }
 import ./town { Town }
+import ./verdict { Verdict, verdict_on }
 
 pub type Hour = morning | moving | night
+
+pub type Answer = verdict(Verdict)
 
 pub type Visit {
   pub readonly place: Place,
   pub readonly town: Town,
   pub readonly plan: Plan,
   pub readonly hour: Hour,
+  pub readonly answer: Answer? = none,
   history: undo.History<List<Van>>,
 }
   // The plan is always one for this place's own town.
@@ -70,6 +75,7 @@ fn Visit.change_to(edit self, take changed: Plan) {
 
   if @hour != :morning { return }
   @history.record(@plan.vans)
+  if changed != @plan { @answer = none }
   @plan = changed
 }
 
@@ -77,7 +83,14 @@ pub fn Visit.can_step_back(self) -> Bool { @history.can_undo() }
 
 pub fn Visit.step_back(edit self) {
   var vans = copy @plan.vans
-  if @hour == :morning and @history.undo(edit vans) { @plan = Plan(@plan.words).with_vans(vans) }
+  if @hour != :morning or not @history.undo(edit vans) { return }
+  earlier = Plan(@plan.words).with_vans(vans)
+  if earlier != @plan { @answer = none }
+  @plan = earlier
+}
+
+pub fn Visit.check(edit self) {
+  if @hour == :morning { @answer = :verdict(verdict_on(@plan)) }
 }
 
 // Takes up the plan that another tab has saved. If that's a different one, the move is called off.
@@ -87,7 +100,7 @@ pub fn Visit.follow_saved(edit self, saved: [Van]) {
 
   loaded = Plan(@plan.words).with_vans(saved)
   if loaded == @plan { return }
-  (@plan, @hour) = (loaded, :morning)
+  (@plan, @hour, @answer) = (loaded, :morning, none)
 
   // Undo would otherwise erase the other tab's work.
   @history.clear()
@@ -99,7 +112,7 @@ pub fn Visit.ring_bell(edit self) {
   claim @plan == old @plan
   claim @hour == if old @hour == :morning and is_complete(@plan) { :moving } else { old @hour }
 
-  if @can_ring() { @hour = :moving }
+  if @can_ring() { (@hour, @answer) = (:moving, none) }
 }
 
 pub fn Visit.fall_night(edit self) {
