@@ -46,12 +46,12 @@ dialog h2 { font: 700 1.5rem var(--font-heading) }
 
 /* Messages keep off the map, at the foot of the ledger. */
 @media (width > 900px) {
-  .toasts { --toasts-inset: auto auto 17.5rem 0.75rem; width: 18.5rem }
+  .toasts { --toasts-inset: auto auto 19rem 0.75rem; width: 18.5rem }
 }
 
 /* In a small window the page scrolls, and the desk stays at the bottom. */
 @media (max-width: 900px) {
-  html:has(.map :focus) { scroll-padding-bottom: 9rem }
+  html:has(.map :focus) { scroll-padding-bottom: 11rem }
   .toasts { --toasts-inset: 0.75rem 0.75rem auto auto }
 
   main {
@@ -64,7 +64,7 @@ dialog h2 { font: 700 1.5rem var(--font-heading) }
 
 /* On a phone held sideways, the masthead and the desk each take one row. Messages go over the title. */
 @media (640px < width <= 900px) and (height <= 500px) {
-  html:has(.map :focus) { scroll-padding-bottom: 5rem }
+  html:has(.map :focus) { scroll-padding-bottom: 6rem }
   .toasts { --toasts-inset: -0.4rem auto auto 0.25rem; width: calc(100vw - 17rem) }
 }
 

@@ -27,7 +27,7 @@ view Page() {
   >
     <Masthead/>
     <TownMap/>
-    <Ledger plan={game.plan}/>
+    <Ledger plan={game.plan} marked={game.marked}/>
     <Desk/>
     <toasts.ToastList/>
   </main>

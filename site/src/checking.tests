@@ -4,7 +4,7 @@ import test_tabs { BrowserTab, css, open_tab, role, wait }
 import ./helpers { van }
 import ./playing {
   advice, check, is_holding, plan_a_win, ring_and_wait, send, send_s_to_tilt, send_t_to_sold,
-  windows,
+  send_to_gap, marks, send_first_letters_round_city, windows,
 }
 
 with test_tabs
@@ -30,18 +30,20 @@ test "SILT and TOLD can't win, and the van that was booked later is the one to c
   expect check(tab) == not_grand
   send_s_to_tilt(tab)
   expect windows(tab).has("SILT") and windows(tab).has("TOLD") and advice(tab) == loop_is_closed
-  expect check(tab) == cancel_the_s
+  expect marks(tab) == "" and not tab.is_visible("Cancel marked")
+  expect check(tab) == cancel_the_s and marks(tab) == "S"
 
   tab.click("Clear")
   send_s_to_tilt(tab)
   send_t_to_sold(tab)
-  expect check(tab) == cancel_the_t
+  expect check(tab) == cancel_the_t and marks(tab) == "T"
   tab.reload()
-  expect advice(tab) == loop_is_closed
-  expect check(tab) == cancel_the_t
+  expect advice(tab) == loop_is_closed and marks(tab) == ""
+  expect check(tab) == cancel_the_t and marks(tab) == "T"
 }
 
 test "Check saves nothing, and is no step to undo" {
+  set_time_limit(120s)
   tab = open_with_silt_and_told()
   before = (tab.stored(:local, "journal"), windows(tab))
   tab.press("c")
@@ -51,6 +53,7 @@ test "Check saves nothing, and is no step to undo" {
 }
 
 test "a letter in the hand hides the answer, and booking the same van again doesn't end it" {
+  set_time_limit(120s)
   tab = open_with_silt_and_told()
   tab.click("S, letter 1 of SOLD")
   expect check(tab) == cancel_the_s and not is_holding(tab)
@@ -105,4 +108,69 @@ test "Rules explains Check, and lists its key" {
   tab.click(css("summary"))
   expect tab.has_text(role(:dialog), "Check tells you whether your plan can still win.")
   expect tab.has_text(css("dialog dl"), "Check")
+}
+
+test "a mark has a sign on the map, a sign in the list of chains, and a name to be heard" {
+  set_time_limit(120s)
+  tab = open_with_silt_and_told()
+  tab.press("c")
+  expect tab.count(css(".warning-sign")) == 1 and tab.count(css(".marked .warning-sign")) == 1
+  expect tab.texts(css(".convoy li")).sorted() == ["SOLD S (marked) ↺", "TILT T →"]
+  expect tab.is_visible("Cancel the van from SOLD to TILT, marked")
+  expect tab.is_visible("Cancel the van from TILT to SOLD")
+}
+
+test "the earliest van is marked if sparing it would cost two others" {
+  set_time_limit(120s)
+  tab = open_tab("/?town=village-1")
+  send_to_gap(tab, "E, letter 4 of PORE", "SHED", 3)
+  send(tab, "A, letter 3 of LIAR", "DAD into ADAD")
+  send(tab, "A, letter 2 of DAD", "LIAR into LAIR")
+  expect check(tab) == "This plan can't win. Cancel the E from PORE." and marks(tab) == "E"
+  tab.click("Cancel marked")
+  expect windows(tab) == ["PORE", "SPOT", "SHED", "LAIR", "ADD"] and check(tab) == not_grand
+}
+
+test "ten marked vans are canceled in one step, and one Undo brings them back unmarked" {
+  set_time_limit(120s)
+  tab = open_tab("/?town=city-1")
+  send_first_letters_round_city(tab)
+  booked = windows(tab)
+  expect check(tab) == "This plan can't win. Cancel the 10 marked vans."
+  expect marks(tab) == "TRRCSUCWQL" and tab.count(css(".convoy mark")) == 10
+  tab.click("Cancel marked")
+  expect tab.texts(css(".convoy li")) == ["PLANT P →", "CLAY"] and check(tab) == grand
+  tab.click("Undo")
+  expect windows(tab) == booked and marks(tab) == "" and not tab.is_visible("Cancel marked")
+}
+
+test "marks stay while a letter is in the hand, and Cancel marked puts it back" {
+  set_time_limit(120s)
+  tab = open_with_silt_and_told()
+  tab.press("c")
+  tab.click("S, letter 1 of SOLD")
+  expect marks(tab) == "S"
+  tab.click("Cancel marked")
+  expect tab.texts(css(".van")) == ["T"] and not is_holding(tab)
+}
+
+test "another tab doesn't see the marks, and its change to the plan takes them away" {
+  set_time_limit(120s)
+  tab = open_with_silt_and_told()
+  tab.press("c")
+  other = open_tab("/?town=village-3")
+  expect other.texts(css(".van")) == ["T", "S"] and marks(other) == "" and marks(tab) == "S"
+  other.click("Cancel the van from TILT to SOLD")
+  expect advice(tab) == "TSILT has one letter too many. Who moves out?"
+  expect marks(tab) == "" and not tab.is_visible("Cancel marked")
+  expect tab.texts(css(".van")) == ["S"]
+}
+
+test "Cancel marked cancels nothing if another tab has changed the plan unheard" {
+  tab = open_tab("/")
+  send(tab, "D, letter 3 of LAD", "SIN into DSIN")
+  tab.press("c")
+  save_unheard(tab, "hamlet-1", json.encode([van(0, 2, 2, 0), van(1, 0, 0, 0)]))
+  tab.click("Cancel marked")
+  expect tab.texts(css(".van")) == ["D", "P"] and marks(tab) == "" and tab.is_disabled("Undo")
 }

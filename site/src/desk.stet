@@ -23,7 +23,18 @@ pub view Desk() {
 }
 
 view PlanningButtons() {
-  // This stands apart from the tools, so that it never appears where Hint was just pressed.
+  // These stand apart from the tools, so that neither appears where Hint or Check was just pressed.
+  if not game.marked.is_empty() {
+    <button
+      class="cancel-marked"
+      on.click={
+        hand.put_back()
+        game.cancel_marked()
+      }
+    >
+      <Icon name={icons.triangle_alert}/>"Cancel marked"
+    </button>
+  }
   if day.hour == :morning and not game.dreamers.is_empty() {
     <button class="forget" on.click={game.forget_hints()}>
       <Icon name={icons.lightbulb_off}/>"Forget hints"

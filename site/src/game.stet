@@ -29,6 +29,7 @@ pub var today =
 pub live place = @today.place
 pub live town = @today.town
 pub live plan = @today.plan
+pub live marked = @today.marked()
 
 pub live dreamers = @saved.entry(@place).dreamers
 pub live next_hint = next_dreamer(@town, @plan, @dreamers)
@@ -48,6 +49,8 @@ pub fn open(destination: Place) {
 pub fn book(van: Van) { change_plan(it => it.book(van)) }
 
 pub fn cancel(house: Size) { change_plan(it => it.cancel(house)) }
+
+pub fn cancel_marked() { change_plan(it => it.cancel_marked()) }
 
 pub fn clear() { change_plan(it => it.clear()) }
 

@@ -117,6 +117,10 @@ pub fn Plan.cancel(edit self, house: Size) {
   @vans.retain(van => van.from != house)
 }
 
+pub fn Plan.without(self, canceled: [Van]) -> Plan {
+  Plan { words: @words, vans: @vans.filter(van => not canceled.has(van)) }
+}
+
 pub fn Plan.van_from(self, house: Int) -> Van? {
   claim every van in @vans { (result == van) == (van.from == house) }
   claim if result is some(van) { @vans.has(van) }

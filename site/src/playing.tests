@@ -65,3 +65,14 @@ pub fn send_to_gap(tab: BrowserTab, letter: Str, house: Str, gap: Int) {
   tab.click(letter)
   tab.click(css(".house[aria-label='{house}'] .gap:nth-child({gap + 1} of .gap)"))
 }
+
+// In city-1, no win keeps more than one of these vans.
+pub fn send_first_letters_round_city(tab: BrowserTab) {
+  houses = "TRUST ROGUE RISE PLANT CLAY STOCK UPON COACH WEEDY QUIET LINK".words().list()
+  for turn, house in houses {
+    send_to_gap(tab, "{Char(house[0])}, letter 1 of {house}", houses[(turn + 1) % houses.size], 0)
+  }
+}
+
+// The letters in the marked vans, in the order of booking.
+pub fn marks(tab: BrowserTab) -> Text { tab.texts(css(".van.marked")).join("") }

@@ -2,7 +2,7 @@ import json
 import test_tabs { BrowserTab, css, open_blank_tab, open_tab, wait }
 import ./places { Place }
 import ./plan { Van }
-import ./playing { ring, windows }
+import ./playing { advice, ring, send_first_letters_round_city, windows }
 import ./town { Town }
 
 with test_tabs
@@ -79,4 +79,39 @@ test "held sideways, two rows of a city, the advice and every button stay in sig
   wait(5s)
   expect tab.is_visible("Back to morning")
   expect_room_to_play(tab)
+}
+
+const planning_buttons: List<Text> = [
+  "Undo", "Clear", "Hint", "Check", "Cancel marked", "Forget hints", "Ring the bell", "Towns",
+]
+
+test "with marks and a hint, a phone shows the whole answer and has room for every button" {
+  set_time_limit(120s)
+  (width, height) = each((320, 568), (844, 390), (667, 375))
+  tab = open_tab("/?town=city-1")
+  tab.click("Hint")
+  send_first_letters_round_city(tab)
+  wait(10s)
+  tab.resize(width, height)
+  tab.scroll_by(css(".advice"), 0.0, -5000.0)
+  check = tab.bounding_box("Check")
+  tab.press("c")
+  expect advice(tab) == "This plan can't win. Cancel the 10 marked vans."
+  expect tab.bounding_box("Check") == check and tab.count(css(".toast")) == 0
+  expect not tab.overflows_horizontally(css("html, .advice, .desk button"))
+
+  boxes = planning_buttons.map(name => tab.bounding_box(name)) + [tab.bounding_box(css(".advice"))]
+  for box in boxes {
+    expect box.x >= 0.0 and box.x + box.width <= F64(width) and box.width >= 44.0
+    expect box.y >= 0.0 and box.y + box.height <= F64(height)
+    expect boxes.count(other => other.overlaps(box)) == 1
+  }
+
+  expect planning_buttons.all(name => tab.is_enabled(name))
+  if width == 844 { expect_room_to_play(tab) }
+
+  // A second press on the same spot mustn't forget the hints, since Undo can't bring them back.
+  pressed = tab.bounding_box("Cancel marked")
+  tab.click("Cancel marked")
+  expect not tab.bounding_box("Forget hints").overlaps(pressed)
 }

@@ -24,6 +24,12 @@
 :global(.night) .van { filter: brightness(0.62) }
 :global(.night) .cargo { visibility: hidden }
 
+/* A van that Check has marked has a warning sign, and its route is broken up. */
+.warning-sign { fill: var(--brass); stroke: var(--ink); stroke-width: 2.4 }
+.exclamation { stroke-width: 4 }
+.marked .line { stroke-dasharray: 6 14 }
+.marked .current { visibility: hidden }
+
 .cancel { fill: var(--ink); stroke: #fff; stroke-width: 1.8; opacity: 0 }
 .van[tabindex="0"]:is(:hover, :focus-visible) .cancel { opacity: 1 }
 .van:focus-visible .box { stroke: var(--ink); stroke-width: 4 }

@@ -10,7 +10,7 @@ import ./routes { Route }
 pub view RouteLine(route: Route) {
   live path = svg_path(route.points)
 
-  <g class="route tint-{route.van.from}" aria-hidden="true">
+  <g class="route tint-{route.van.from}" class.marked={game.marked.has(route.van)} aria-hidden="true">
     <path class="casing" d={@path}/>
     <path class="line" d={@path}/>
     <path class="current" d={@path}/>
@@ -26,6 +26,8 @@ pub view RouteLine(route: Route) {
 pub view MovingVan(route: Route) {
   live van = route.van
   live pose = pose_along(route.points, day.share_driven)
+  live is_marked = game.marked.has(@van)
+  live label = "Cancel the van from {game.plan.name_of(@van.from)} to {game.plan.name_of(@van.to)}"
 
   fn cancel() {
     Window.focus(Tenant { home: @van.from, position: @van.leaver }.element_id())
@@ -33,9 +35,10 @@ pub view MovingVan(route: Route) {
   }
 
   <MapButton
-    label="Cancel the van from {game.plan.name_of(@van.from)} to {game.plan.name_of(@van.to)}"
+    label={if @is_marked { "{@label}, marked" } else { @label }}
     is_enabled={day.hour == :morning and hand.held is none}
     class="van tint-{@van.from}"
+    class.marked={@is_marked}
     transform={@pose.point.translation()}
     on.press={cancel()}
   >
@@ -51,6 +54,12 @@ pub view MovingVan(route: Route) {
         "{Char(game.plan.cargo(@van))}"
       </text>
     </g>
+    if @is_marked {
+      <g class="warning-sign" transform="translate(42 6)">
+        <path d="M 0 -17 l 17 30 h -34 z"/>
+        <path class="exclamation" d="M 0 -7 v 8 m 0 6.5 v 0"/>
+      </g>
+    }
     <g class="cancel" transform="translate(29 -11)">
       <circle r="8"/>
       <path d="M -3 -3 l 6 6 m 0 -6 l -6 6"/>

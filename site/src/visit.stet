@@ -93,6 +93,16 @@ pub fn Visit.check(edit self) {
   if @hour == :morning { @answer = :verdict(verdict_on(@plan)) }
 }
 
+pub fn Visit.marked(self) -> List<Van> {
+  if @answer is some(:verdict(:cannot_win(marked))) { marked } else { [] }
+}
+
+pub fn Visit.cancel_marked(edit self) {
+  marked = @marked()
+  if marked.is_empty() { return }
+  @change_to(@plan.without(marked))
+}
+
 // Takes up the plan that another tab has saved. If that's a different one, the move is called off.
 pub fn Visit.follow_saved(edit self, saved: [Van]) {
   claim @plan == Plan((old @plan).words).with_vans(saved)
