@@ -35,7 +35,7 @@ view PlanningButtons() {
       <Icon name={icons.triangle_alert}/>"Cancel marked"
     </button>
   }
-  if day.hour == :morning and not game.dreamers.is_empty() {
+  if day.hour == :morning and not game.dreams.houses.is_empty() {
     <button class="forget" on.click={game.forget_hints()}>
       <Icon name={icons.lightbulb_off}/>"Forget hints"
     </button>

@@ -2,7 +2,9 @@
 import router
 import storage
 import widgets/toasts
-import ./hints { dream, next_dreamer }
+import ./dictionary { spelled }
+import ./dreams { Dreams }
+import ./hints { next_dreamer }
 import ./journal { Journal, merged }
 import ./places { Place, first_place }
 import ./plan { Plan, Van }
@@ -31,8 +33,8 @@ pub live town = @today.town
 pub live plan = @today.plan
 pub live marked = @today.marked()
 
-pub live dreamers = @saved.entry(@place).dreamers
-pub live next_hint = next_dreamer(@town, @plan, @dreamers)
+pub live dreams = @saved.entry(@place).dreams(@town)
+pub live next_hint = next_dreamer(@town, @plan, @dreams.houses)
 
 // The plan on the map is the one that a reload would bring back.
 tested claim @writer.has_failed
@@ -64,8 +66,10 @@ pub fn check() {
 pub fn give_hint() {
   catch_up()
   house = @next_hint else return
-  save(it => it.record_hint(@place, house))
-  announce_hint("In one plan that works, {@plan.name_of(house)} becomes {dream(@town, house)}.")
+  more = Dreams(@dreams.win, @dreams.houses + [house])
+  save(it => it.record_dreams(@today, more))
+  word = @dreams.over(house) else return
+  announce_hint("In one plan that works, {@plan.name_of(house)} becomes {spelled(word)}.")
 }
 
 // A toast that has a button goes when its action is stopped, so only the newest hint's shows.
@@ -82,7 +86,7 @@ pub fn forget_hints() {
 
 // This is a task because another tab can forget the hints too.
 task withdraw_hint {
-  run while @dreamers.is_empty()
+  run while @dreams.houses.is_empty()
 
   announce_hint.stop()
 }

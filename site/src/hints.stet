@@ -1,20 +1,7 @@
-// A hint shows a house's dream, which is its word in the move that the town was built from.
-import ./dictionary { is_word, spelled }
+// Which house a hint is for.
 import ./nightfall { evening_word, outlook }
 import ./plan { Plan }
 import ./town { Town }
-
-pub fn dream(town: Town, house: Size) -> Text {
-  require house < town.solution.words.size
-
-  // A hint never names a word that would leave the house dark.
-  claim evening_word(town.solution, house) is some(word)
-    and result == spelled(word)
-    and is_word(word)
-    and word != town.solution.words[house]
-
-  spelled(evening_word(town.solution, house) else panic("a town's solution moves every house"))
-}
 
 // A hint helps most at the house where the player is stuck.
 pub fn next_dreamer(town: Town, plan: Plan, shown: [Size]) -> Size? {

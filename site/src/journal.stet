@@ -1,6 +1,7 @@
 // What the browser remembers about each town.
 import json { Json }
 import ./convoys { is_grand_loop, is_one_loop }
+import ./dreams { Dreams }
 import ./nightfall { wins }
 import ./places { Place, Scale }
 import ./plan { Plan, Van }
@@ -11,8 +12,19 @@ import ./visit { Visit }
 pub type Award = nothing | lights_on | grand_loop
 Award is Json
 
-// The dreamers are the houses that hints have been given for.
-pub data Entry is Json { vans: List<Van> = [], dreamers: List<Size> = [], award: Award = :nothing }
+// The dreamers are the houses that have dreams, and the dream vans are the win that those are from.
+pub data Entry is Json {
+  vans: List<Van> = [],
+  dreamers: List<Size> = [],
+  dream_vans: List<Van> = [],
+  award: Award = :nothing,
+}
+
+pub fn Entry.dreams(self, town: Town) -> Dreams { Dreams.from_saved(town, @dreamers, @dream_vans) }
+
+fn have_same_hints(a: Entry, b: Entry) -> Bool {
+  a.dreamers == b.dreamers and a.dream_vans == b.dream_vans
+}
 
 // Places are saved by their codes.
 pub type Journal { entries: Map<Text, Entry> = Map(), pub readonly last_visited: Text = "" }
@@ -64,19 +76,22 @@ pub fn Journal.record_plan(edit self, today: Visit) {
   @entries.get_or_insert(today.place.code(), Entry {}).vans = today.plan.vans
 }
 
-pub fn Journal.record_hint(edit self, place: Place, house: Size) {
-  spec before = (old self).entry(place)
-  claim @entry(place).dreamers == before.dreamers + [house] and @entry(place).vans == before.vans
-  claim agree_elsewhere(self, old self, place)
+pub fn Journal.record_dreams(edit self, today: Visit, dreams: Dreams) {
+  spec before = (old self).entry(today.place)
+  claim @entry(today.place).dreamers == dreams.houses and @entry(today.place).vans == before.vans
+  claim agree_elsewhere(self, old self, today.place)
 
-  @entries.get_or_insert(place.code(), Entry {}).dreamers.push(house)
+  edit entry = @entries.get_or_insert(today.place.code(), Entry {})
+  (entry.dreamers, entry.dream_vans) = (dreams.houses, dreams.vans_to_save(today.town))
 }
 
 pub fn Journal.forget_hints(edit self, place: Place) {
-  claim @entry(place) == Entry { ..(old self).entry(place), dreamers: [] }
+  claim @entry(place) == Entry { ..(old self).entry(place), dreamers: [], dream_vans: [] }
   claim agree_elsewhere(self, old self, place)
 
-  @entries.get_or_insert(place.code(), Entry {}).dreamers.clear()
+  edit entry = @entries.get_or_insert(place.code(), Entry {})
+  entry.dreamers.clear()
+  entry.dream_vans.clear()
 }
 
 pub fn Journal.record_award(edit self, today: Visit) {
@@ -106,6 +121,8 @@ pub fn Journal.record_award(edit self, today: Visit) {
   @entries.get_or_insert(today.place.code(), Entry {}).grant(award_for(today.plan))
 }
 
+spec fn hints_in(entry: Entry) -> (List<Size>, List<Van>) { (entry.dreamers, entry.dream_vans) }
+
 spec fn is_fair_merge(
   base: Entry,
   ours: Entry,
@@ -124,8 +141,8 @@ spec fn is_fair_merge(
   }
 
   // Hints that only one tab has taken or forgotten are that tab's.
-  has_right_hints = (ours.dreamers != base.dreamers or joined.dreamers == theirs.dreamers)
-    and (theirs.dreamers != base.dreamers or joined.dreamers == ours.dreamers)
+  has_right_hints = (hints_in(ours) != hints_in(base) or hints_in(joined) == hints_in(theirs))
+    and (hints_in(theirs) != hints_in(base) or hints_in(joined) == hints_in(ours))
 
   has_better_award and has_right_plan and has_right_hints
 }
@@ -162,6 +179,7 @@ pub fn merged(base: Journal, ours: Journal, theirs: Journal, open_place: Place) 
     }
 
     entry = merged_entry(
+      code,
       base.entry_at(code),
       ours.entry_at(code),
       theirs.entry_at(code),
@@ -174,20 +192,31 @@ pub fn merged(base: Journal, ours: Journal, theirs: Journal, open_place: Place) 
   joined
 }
 
-fn merged_entry(base: Entry, ours: Entry, theirs: Entry, is_open: Bool) -> Entry {
+fn merged_entry(code: Str, base: Entry, ours: Entry, theirs: Entry, is_open: Bool) -> Entry {
   claim is_fair_merge(base, ours, theirs, is_open, result)
 
   var joined = copy theirs
   joined.grant(ours.award)
   if ours.vans != base.vans and (is_open or theirs.vans == base.vans) { joined.vans = ours.vans }
 
-  // Hints are only ever added at the end, so a list that begins otherwise has been forgotten since.
-  if ours.dreamers != base.dreamers and theirs.dreamers.starts_with(base.dreamers) {
-    added = theirs.dreamers[base.dreamers.size..]
-    joined.dreamers = ours.dreamers + added.filter(house => not ours.dreamers.has(house))
+  if have_same_hints(ours, base) or have_same_hints(ours, theirs) { return joined }
+  if have_same_hints(theirs, base) {
+    (joined.dreamers, joined.dream_vans) = (ours.dreamers, ours.dream_vans)
+  } else if Place.from_code(code) is some(place) {
+    town = Town(place)
+    dreams = merged_dreams(base.dreams(town), ours.dreams(town), theirs.dreams(town), is_open)
+    (joined.dreamers, joined.dream_vans) = (dreams.houses, dreams.vans_to_save(town))
   }
 
   joined
+}
+
+// Where no one win has both tabs' dreams, ours give way just as our plan would.
+fn merged_dreams(base: Dreams, ours: Dreams, theirs: Dreams, is_open: Bool) -> Dreams {
+  added = theirs.since(base) else return theirs
+  win = if is_open { ours.win_with_most_of(added) } else { added.win_with_most_of(ours) }
+  kept = ours.kept_by(win)
+  Dreams(win, kept + added.kept_by(win).filter(house => not kept.has(house)))
 }
 
 pub fn Journal.resume(self, place: Place) -> Visit {

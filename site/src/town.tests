@@ -1,7 +1,7 @@
 import test_tabs { css, open_blank_tab }
 import ./convoys { is_grand_loop }
 import ./dictionary { spelled }
-import ./hints { dream }
+import ./dreams { Dreams }
 import ./nightfall { evening_word }
 import ./places { Scale }
 
@@ -37,7 +37,9 @@ test "every place keeps its name, its words and its hints" {
     place = places[index]
     town = Town(place)
     houses = town.solution.houses()
-    moves = houses.map(house => "{town.solution.name_of(house)}>{dream(town, house)}")
+    dreams = Dreams.from_saved(town, houses, [])
+    moves =
+      houses.map(house => "{town.solution.name_of(house)}>{spelled(dreams.over(house) else [])}")
     expect "{place.code()} {place.name()}: {moves.join(" ")}" == line
   }
 }

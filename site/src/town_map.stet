@@ -2,9 +2,9 @@
 import ./building { Building, Shingles }
 import ./carrying
 import ./day
+import ./dictionary { spelled }
 import ./game
 import ./hand
-import ./hints { dream }
 import ./keys
 import ./night { Darkness, Fireworks, Lamplight }
 import ./nightfall { outlook }
@@ -70,7 +70,7 @@ view Household(plan: Plan, house: Size) {
     if @is_lit { <Lamplight/> }
     <Windows plan={plan} house={house}/>
     if day.hour == :morning or @is_dark { <Sign outlook={outlook(plan, house)}/> }
-    if day.hour == :morning and game.dreamers.has(house) { <Dream word={dream(game.town, house)}/> }
+    if day.hour == :morning and game.dreams.over(house) is some(word) { <Dream word={spelled(word)}/> }
   </AtHouse>
 }
 
