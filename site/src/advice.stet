@@ -40,6 +40,11 @@ pub fn in_words(answer: Answer, plan: Plan) -> Text {
     :verdict(:cannot_win([van])) =>
       "This plan can't win. Cancel the {Char(plan.cargo(van))} from {plan.name_of(van.from)}."
     :verdict(:cannot_win(marked)) => "This plan can't win. Cancel the {marked.size} marked vans."
+    :new_dream(house, word, ousts_others) => {
+      sentence = "In one plan that works, {plan.name_of(house)} becomes {spelled(word)}."
+      if ousts_others { "{sentence} Some earlier dreams no longer fit." } else { sentence }
+    }
+    :no_dream_left => "Every house has its dream."
   }
 }
 

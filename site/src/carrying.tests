@@ -159,7 +159,8 @@ test "any drop on the desk leaves the plan alone, and the same drop in plain sig
   expect not is_holding(tab)
 }
 
-// A hint's message is in front of RISE, and the notice that nothing was saved is in front of WEEDY.
+// A displaced van's message is in front of RISE, and the notice that nothing was saved is in front
+// of WEEDY.
 test "a drop on a message leaves the plan alone, and the same drop once it's gone doesn't" {
   set_time_limit(120s)
   (message, width, height) = each((css(".toast"), 600, 700), (role(:alert), 1280, 520))
@@ -168,7 +169,12 @@ test "a drop on a message leaves the plan alone, and the same drop once it's gon
   tab.resize(width, height)
   tab.set_storage_full(message == role(:alert))
   tab.click("Hint")
-  if message == css(".toast") { tab.scroll_by(map(), 0.0, 400.0) } else { tab.click("OK") }
+  if message == css(".toast") {
+    send(tab, "T, letter 1 of TRUST", "ROGUE into TROGUE")
+    send(tab, "P, letter 1 of PLANT", "ROGUE into PROGUE")
+    tab.scroll_by(css(".advice"), 0.0, 400.0 + tab.bounding_box(css("main")).y)
+  }
+
   wait(500ms)
   cover = tab.bounding_box(message)
   if is_dismissed { tab.click("Dismiss") }

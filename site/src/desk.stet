@@ -49,7 +49,7 @@ view PlanningButtons() {
     <button disabled={game.plan.vans.is_empty()} on.click={game.clear()}>
       <Icon name={icons.eraser}/>"Clear"
     </button>
-    <button disabled={game.next_hint is none} on.click={game.give_hint()}>
+    <button on.click={game.give_hint()}>
       <Icon name={icons.lightbulb}/>"Hint"
     </button>
     <button on.click={game.check()}><Icon name={icons.search_check}/>"Check"</button>

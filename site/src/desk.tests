@@ -48,27 +48,24 @@ test "putting a newcomer back where it was isn't a step to undo" {
 
 test "hints begin where the player is stuck, and end with the whole move" {
   tab = open_tab("/")
-  send(tab, "D, letter 3 of LAD", "SIN into DSIN")
+  send(tab, "P, letter 1 of PAL", "SIN into SPIN")
   tab.click("Hint")
-  expect tab.has_text(css(".toast"), "In one plan that works, SIN becomes PIN.")
+  expect advice(tab) == "In one plan that works, SIN becomes PIN."
   tab.reload()
   expect tab.texts(css(".dream")) == ["PIN"] and tab.texts(css(".tint-2 .dream")) == ["PIN"]
 
   tab.click("Hint")
   tab.click("Hint")
-  expect tab.texts(css(".dream")) == ["SAD", "ALL", "PIN"] and tab.is_disabled("Hint")
-  expect windows(tab) == ["LA", "PAL", "DSIN"]
+  expect tab.texts(css(".dream")) == ["SAD", "ALL", "PIN"] and tab.is_enabled("Hint")
+  expect windows(tab) == ["LAD", "AL", "SPIN"]
 }
 
-test "of three hints, only the last one's message shows" {
+test "of three hints, only the last one's sentence shows, and in no box of its own" {
   tab = open_tab("/?town=city-2")
   for _ in 0..3 { tab.click("Hint") }
   wait(1s)
   expect tab.texts(css(".dream")) == ["HEART", "SCONE", "TAUNT"]
-  expect tab.count(css(".toast")) == 1
-  expect tab.has_text(css(".toast"), "In one plan that works, STUNT becomes TAUNT.")
-  expect not covers(tab, houses_and_dreams)
-  wait(5s)
+  expect advice(tab) == "In one plan that works, STUNT becomes TAUNT."
   expect tab.count(css(".toast")) == 0
 }
 
@@ -83,14 +80,15 @@ test "in any size of town, no pile of messages covers a house, a dream or a butt
   set_time_limit(120s)
   tab = open_tab("/?town={each(Scale.all).name}-1")
 
-  // Each van but the first displaces the one before, which has a message too.
-  for house in [0, 1, 0] {
-    tab.click("Hint")
-    tab.click(css(".house.tint-{house} .room:nth-child(1 of .room)"))
+  for _ in 0..3 { tab.click("Hint") }
+
+  // Each van but the first displaces the one before, which has a message.
+  for turn, (house, letter) in [(0, 1), (1, 1), (0, 2), (1, 2)] {
+    tab.click(css(".house.tint-{house} .room:nth-child({letter} of .room)"))
     tab.click(css(".house.tint-2 .gap:nth-child(1 of .gap)"))
+    tab.click("Check")
     wait(500ms)
-    expect not covers(tab, "{houses_and_dreams}, nav, .desk")
-    expect tab.count(css(".toast"), showing: "In one plan that works") == 1
+    if turn > 0 { expect not covers(tab, "{houses_and_dreams}, nav, .desk") }
   }
 
   expect tab.count(css(".toast")) == 3
@@ -116,20 +114,21 @@ test "forgetting a town's hints leaves its plan, its award and other towns' hint
   expect tab.texts(css(".dream")) == ["FIX"]
   tab.visit("/?town=hamlet-1")
   for _ in 0..3 { tab.click("Hint") }
-  expect tab.texts(css(".dream")) == ["SAD", "ALL", "PIN"] and tab.is_disabled("Hint")
+  expect tab.texts(css(".dream")) == ["SAD", "ALL", "PIN"] and tab.is_enabled("Hint")
 }
 
 test "forgotten hints go from every tab with their message, and Undo doesn't bring them back" {
   (tab, other) = (open_tab("/"), open_tab("/"))
-  send(tab, "D, letter 3 of LAD", "SIN into DSIN")
+  send(tab, "P, letter 1 of PAL", "SIN into SPIN")
   tab.click("Hint")
-  expect tab.count(css(".toast")) == 1 and other.texts(css(".dream")) == ["PIN"]
+  expect advice(tab).ends_with("SIN becomes PIN.") and other.texts(css(".dream")) == ["PIN"]
   each(tab, other).click("Forget hints")
-  expect tab.count(css(".dream, .toast")) == 0 and other.count(css(".dream")) == 0
+  expect tab.count(css(".dream")) == 0 and other.count(css(".dream")) == 0
+  expect advice(tab) == "SPIN has one letter too many. Who moves out?"
   tab.click("Undo")
   expect windows(tab) == ["LAD", "PAL", "SIN"] and tab.count(css(".dream")) == 0
   tab.click("Hint")
-  expect tab.texts(css(".dream")) == ["SAD"] and tab.count(css(".toast")) == 1
+  expect tab.texts(css(".dream")) == ["SAD"] and advice(tab).ends_with("LAD becomes SAD.")
 }
 
 test "Forget hints is offered only in the morning, and doesn't move Hint as it appears" {

@@ -10,7 +10,7 @@ pub type Dreams { pub readonly win: Plan, pub readonly houses: List<Size> }
   claim wins(@win)
 
 pub fn Dreams.new(take win: Plan, houses: [Size]) -> Dreams {
-  require wins(win)
+  proved require wins(win)
 
   Dreams { houses: houses.filter(house => house < win.words.size), win }
 }

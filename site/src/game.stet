@@ -2,9 +2,6 @@
 import router
 import storage
 import widgets/toasts
-import ./dictionary { spelled }
-import ./dreams { Dreams }
-import ./hints { next_dreamer }
 import ./journal { Journal, merged }
 import ./places { Place, first_place }
 import ./plan { Plan, Van }
@@ -34,7 +31,6 @@ pub live plan = @today.plan
 pub live marked = @today.marked()
 
 pub live dreams = @saved.entry(@place).dreams(@town)
-pub live next_hint = next_dreamer(@town, @plan, @dreams.houses)
 
 // The plan on the map is the one that a reload would bring back.
 tested claim @writer.has_failed
@@ -65,18 +61,9 @@ pub fn check() {
 
 pub fn give_hint() {
   catch_up()
-  house = @next_hint else return
-  more = Dreams(@dreams.win, @dreams.houses + [house])
-  save(it => it.record_dreams(@today, more))
-  word = @dreams.over(house) else return
-  announce_hint("In one plan that works, {@plan.name_of(house)} becomes {spelled(word)}.")
-}
-
-// A toast that has a button goes when its action is stopped, so only the newest hint's shows.
-action announce_hint(message: Text) {
-  restart if running
-
-  _ = await toasts.show_with_button(message, "OK", duration: 5s)
+  showing = copy @dreams
+  hinted = @today.ask_for_hint(showing) else return
+  save(it => it.record_dreams(@today, hinted))
 }
 
 pub fn forget_hints() {
@@ -86,9 +73,10 @@ pub fn forget_hints() {
 
 // This is a task because another tab can forget the hints too.
 task withdraw_hint {
-  run while @dreams.houses.is_empty()
+  restart on @dreams
 
-  announce_hint.stop()
+  showing = copy @dreams
+  @today.follow_dreams(showing)
 }
 
 pub fn send_vans() { @today.ring_bell() }

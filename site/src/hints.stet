@@ -1,7 +1,36 @@
-// Which house a hint is for.
+// A hint gives one more house its dream, from a win that keeps all the player's vans.
+import ./dictionary { Word, everyday_words }
+import ./dreams { Dreams }
 import ./nightfall { evening_word, outlook }
 import ./plan { Plan }
+import ./search { best_win }
 import ./town { Town }
+
+// The dreams that show after a hint. There's no `house` if each had its dream already.
+pub data Hint { dreams: Dreams, house: Size? }
+
+// This is none if the plan can't win.
+pub fn hint_for(town: Town, plan: Plan, showing: Dreams) -> Hint? {
+  win = try best_win(plan, worth_of_a_grand_loop, (van, word) => {
+    worth_of_word(word, van.to, town, showing)
+  })
+
+  kept = showing.kept_by(win)
+  house = next_dreamer(town, plan, kept) else return Hint { dreams: Dreams(win, kept), house: none }
+  Hint { dreams: Dreams(win, kept + [house]), house }
+}
+
+// Each of these outweighs all that a town can score from those below it.
+const worth_of_a_dream_kept = 1_000_000
+const worth_of_an_everyday_word = 10_000
+const worth_of_a_grand_loop = 100
+const worth_of_the_towns_own_word = 1
+
+fn worth_of_word(word: Word, house: Size, town: Town, showing: Dreams) -> Size {
+  Size(showing.over(house) == word) * worth_of_a_dream_kept
+    + Size(everyday_words.has(word)) * worth_of_an_everyday_word
+    + Size(evening_word(town.solution, house) == word) * worth_of_the_towns_own_word
+}
 
 // A hint helps most at the house where the player is stuck.
 pub fn next_dreamer(town: Town, plan: Plan, shown: [Size]) -> Size? {

@@ -1,7 +1,10 @@
+import random
+import ./convoys { is_grand_loop }
+import ./every_win { draw_plan, every_win, keeping, small_places }
 import ./helpers { plan_of, van }
-import ./places { first_place }
+import ./places { Scale, first_place }
 
-test "a house that has strayed from its dream gets a hint before one that has followed it" {
+test "a house that has strayed from the town's own move gets a hint before one that has followed it" {
   // LAD becomes PAD in place of SAD, and PAL becomes ALL.
   plan = plan_of("LAD PAL SIN", [van(1, 0, 0, 0), van(0, 0, 1, 3)])
   town = Town(first_place)
@@ -9,4 +12,50 @@ test "a house that has strayed from its dream gets a hint before one that has fo
   expect next_dreamer(town, plan, [2]) == 0
   expect next_dreamer(town, plan, [2, 0]) == 1
   expect next_dreamer(town, plan, [2, 0, 1]) is none
+}
+
+// This ranks a win as the ticket words it, and higher is better.
+fn rank(win: Plan, town: Town, showing: Dreams) -> (Int, Int, Bool, Int) {
+  words = win.houses().filter_map(house => evening_word(win, house))
+  (
+    win.houses().count(house => showing.over(house) == words[house]),
+    -words.count(word => not everyday_words.has(word)),
+    is_grand_loop(win),
+    win.houses().count(house => evening_word(town.solution, house) == words[house]),
+  )
+}
+
+test "a hint is from the best of all the wins that keep the plan, and keeps just its dreams" {
+  set_time_limit(120s)
+  place = each(small_places())
+  town = Town(place)
+  all_wins = every_win(Plan(town.solution.words))
+  var rng = random.new(place.seed())
+  for _ in 0..40 {
+    plan = draw_plan(all_wins, edit rng)
+    showing =
+      Dreams(all_wins[rng.below(all_wins.size)], plan.houses().filter(_ => rng.below(2) == 0))
+    candidates = keeping(all_wins, plan)
+    hint = hint_for(town, plan, showing) else {
+      expect candidates.is_empty()
+      continue
+    }
+
+    win = hint.dreams.win
+    expect plan.vans.all(booked => win.vans.has(booked))
+    expect rank(win, town, showing) == candidates.map(it => rank(it, town, showing)).max()
+    kept = showing.houses.filter(house => showing.over(house) == evening_word(win, house))
+    expect hint.house == next_dreamer(town, plan, kept)
+    expect hint.dreams.houses == if hint.house is some(house) { kept + [house] } else { kept }
+  }
+}
+
+test "with no vans booked, every town's hints are from the move that it was built from" {
+  set_time_limit(120s)
+  for place in each(Scale.all).places() {
+    town = Town(place)
+    hint =
+      hint_for(town, Plan(town.solution.words), Dreams(town.solution, [])) else panic("no hint")
+    expect Dreams(hint.dreams.win, town.solution.houses()).vans_to_save(town) == []
+  }
 }

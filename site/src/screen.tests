@@ -91,7 +91,6 @@ test "with marks and a hint, a phone shows the whole answer and has room for eve
   tab = open_tab("/?town=city-1")
   tab.click("Hint")
   send_first_letters_round_city(tab)
-  wait(10s)
   tab.resize(width, height)
   tab.scroll_by(css(".advice"), 0.0, -5000.0)
   check = tab.bounding_box("Check")
@@ -114,4 +113,14 @@ test "with marks and a hint, a phone shows the whole answer and has room for eve
   pressed = tab.bounding_box("Cancel marked")
   tab.click("Cancel marked")
   expect not tab.bounding_box("Forget hints").overlaps(pressed)
+}
+
+test "held sideways, Hint's longest sentence still leaves two rows of a city in sight" {
+  set_time_limit(120s)
+  tab = open_sideways("city-1")
+  entry = `{"vans":[{"from":3,"leaver":0,"to":4,"gap":0}],"dreamers":[0,1,2,3,4,5,6,7,8,9,10]}`
+  tab.store(:local, "journal", `{"entries":{"city-1":` + entry + `}}`)
+  tab.click("Hint")
+  expect advice(tab).ends_with("Some earlier dreams no longer fit.")
+  expect_room_to_play(tab)
 }

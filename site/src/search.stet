@@ -23,6 +23,8 @@ pub fn score(win: Plan, loop_worth: Size, worth: fn(Van, Word) -> Size) -> Int {
 // Gives the win with the highest score. A tie goes to the first that's found, whichever order the
 // plan's vans were booked in.
 pub fn best_win(plan: Plan, loop_worth: Size, worth: fn(Van, Word) -> Size) -> Plan? {
+  claim if result is some(win) { finishes(win, plan) }
+
   search = Search { moves: moves_in(plan, worth), loop_worth }
   var known = Known()
   best = try search.start_loop(first_houses(plan.words.size), edit known)

@@ -1,6 +1,9 @@
 // A day in one town: the player's plan for it, the steps that can be undone, the hour, and the
 // latest answer to a call for help.
 import extra/undo
+import ./dictionary { Word }
+import ./dreams { Dreams }
+import ./hints { hint_for }
 import ./nightfall { has_moved_well, is_complete, lights_up, wins }
 import ./places { Place }
 import ./plan { Plan, Van, after_booking }
@@ -9,7 +12,10 @@ import ./verdict { Verdict, verdict_on }
 
 pub type Hour = morning | moving | night
 
-pub type Answer = verdict(Verdict)
+pub type Answer =
+  | verdict(Verdict)
+  | new_dream(house: Size, word: Word, ousts_others: Bool)
+  | no_dream_left
 
 pub type Visit {
   pub readonly place: Place,
@@ -91,6 +97,35 @@ pub fn Visit.step_back(edit self) {
 
 pub fn Visit.check(edit self) {
   if @hour == :morning { @answer = :verdict(verdict_on(@plan)) }
+}
+
+// Gives the dreams that should show now, or none if there's no change.
+pub fn Visit.ask_for_hint(edit self, showing: Dreams) -> Dreams? {
+  if @hour != :morning { return none }
+  hint = hint_for(@town, @plan, showing) else {
+    @check()
+    return none
+  }
+
+  house = hint.house else {
+    @answer = :no_dream_left
+    return none
+  }
+
+  word = hint.dreams.over(house) else panic("a hint gives its house a dream")
+  @answer = :new_dream(house, word, hint.dreams.houses.size <= showing.houses.size)
+  hint.dreams
+}
+
+// Hint's sentence goes once the dreams that it speaks of have been forgotten.
+pub fn Visit.follow_dreams(edit self, showing: Dreams) {
+  is_stale = match @answer {
+    some(:new_dream(house, word, _)) => showing.over(house) != word
+    some(:no_dream_left) => @plan.houses().any(house => showing.over(house) is none)
+    some(:verdict(_)) | none => false
+  }
+
+  if is_stale { @answer = none }
 }
 
 pub fn Visit.marked(self) -> List<Van> {

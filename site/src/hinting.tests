@@ -1,0 +1,128 @@
+// Hints that build on the player's plan, as the player meets them.
+import test_tabs { BrowserTab, css, open_blank_tab, open_tab, wait }
+import ./playing {
+  advice, check, marks, plan_a_win, ring_and_wait, send, send_s_to_tilt, send_t_to_sold,
+  turn_pal_into_all,
+}
+
+with test_tabs
+
+fn hint(tab: BrowserTab) -> Text {
+  tab.click("Hint")
+  advice(tab)
+}
+
+// Each dream, after the name of its house.
+fn dreams(tab: BrowserTab) -> List<Text> {
+  tab.texts(css(".morning-word")).flat_map(name => {
+    tab.texts(css(".house[aria-label='{name}'] .dream")).map(word => "{name}>{word}")
+  })
+}
+
+test "if the plan can't win, Hint does what Check does, and leaves the dreams alone" {
+  set_time_limit(120s)
+  (tab, hints) = (open_tab("/?town=village-3"), each(0, 2))
+  for _ in 0..hints { tab.click("Hint") }
+  before = dreams(tab)
+  send_t_to_sold(tab)
+  send_s_to_tilt(tab)
+  expect hint(tab) == "This plan can't win. Cancel the S from SOLD." and marks(tab) == "S"
+  expect dreams(tab) == before and before.size == hints and tab.is_visible("Cancel marked")
+}
+
+test "hints go on from PEAR and ROLE, with everyday words" {
+  set_time_limit(120s)
+  tab = open_tab("/?town=village-2")
+  send(tab, "L, letter 4 of EARL", "ROPE into ROLPE")
+  send(tab, "P, letter 3 of ROPE", "EARL into PEAR")
+  for _ in 0..3 { tab.click("Hint") }
+  expect dreams(tab).sorted() == ["COB>COT", "PUMP>BUMP", "SWAT>SWAP"]
+}
+
+test "a van leaves the dreams alone, and the next hint takes down those that don't fit it" {
+  set_time_limit(120s)
+  (tab, other) = (open_tab("/"), open_tab("/"))
+  for _ in 0..3 { tab.click("Hint") }
+  expect hint(tab) == "Every house has its dream."
+  send(tab, "N, letter 3 of SIN", "LAD into LAND")
+  expect dreams(tab) == ["LAD>SAD", "PAL>ALL", "SIN>PIN"]
+
+  expect hint(tab) == "In one plan that works, LAD becomes AND. Some earlier dreams no longer fit."
+  expect dreams(tab) == ["LAD>AND", "PAL>ALL"] and dreams(other) == dreams(tab)
+  tab.reload()
+  expect dreams(tab) == ["LAD>AND", "PAL>ALL"] and advice(tab).starts_with("LAND has one letter")
+  expect hint(tab) == "In one plan that works, SIN becomes SIP."
+
+  turn_pal_into_all(tab)
+  send(tab, "P, letter 1 of PAL", "SIN into SIP")
+  expect check(tab) == "This plan wins. Ring the bell!"
+  tab.click("Clear")
+  expect dreams(tab) == ["LAD>AND", "PAL>ALL", "SIN>SIP"]
+  expect hint(tab) == "Every house has its dream."
+}
+
+test "a save from before Check has the same dreams, and hints go on from them" {
+  set_time_limit(120s)
+  tab = open_blank_tab()
+  entry = `{"vans":[],"dreamers":[0,1],"award":"nothing"}`
+  tab.store(:local, "journal", `{"entries":{"city-1":` + entry + `},"last_visited":"city-1"}`)
+  tab.visit("/")
+  expect dreams(tab) == ["TRUST>RUSTY", "ROGUE>ARGUE"]
+  expect check(tab) == "This plan can still win, and as a grand loop."
+  expect hint(tab) == "In one plan that works, RISE becomes ROSE."
+  expect dreams(tab) == ["TRUST>RUSTY", "ROGUE>ARGUE", "RISE>ROSE"]
+}
+
+type Ending = a_change | a_change_elsewhere | the_bell | leaving
+
+test "Hint's sentence lasts until the plan changes, the bell rings or the town is left" {
+  set_time_limit(120s)
+  tab = open_tab("/")
+  plan_a_win(tab)
+  tab.click("Hint")
+  tab.click("A, letter 2 of LAD")
+  expect advice(tab).starts_with("Where will A live?")
+  tab.press("escape")
+  wait(1m)
+  expect advice(tab) == "In one plan that works, LAD becomes SAD."
+  match each(Ending.all) {
+    :a_change => tab.click("Undo")
+    :a_change_elsewhere => open_tab("/").click("Clear")
+    :the_bell => {
+      ring_and_wait(tab)
+      tab.click("Back to morning")
+    }
+    :leaving => {
+      tab.click("Towns")
+      tab.click("2, Serif Green, not begun")
+      tab.back()
+    }
+  }
+
+  expect not advice(tab).contains("In one plan") and dreams(tab) == ["LAD>SAD"]
+}
+
+test "Forget hints ends what Hint said for good, but not what Check said" {
+  set_time_limit(120s)
+  (tab, other) = (open_tab("/"), open_tab("/"))
+  for _ in 0..each(1, 4) { tab.click("Hint") }
+  other.click("Check")
+  other.click("Forget hints")
+  expect advice(other) == "This plan can still win, and as a grand loop."
+  for _ in 0..3 { other.click("Hint") }
+  expect advice(tab) == "Pick a letter in any house to move it out."
+}
+
+test "dreams that couldn't be saved are joined only to those of another tab's that fit them" {
+  set_time_limit(120s)
+  (tab, other) = (open_tab("/"), open_tab("/"))
+  tab.set_storage_full(true)
+  send(tab, "N, letter 3 of SIN", "LAD into LAND")
+  tab.press("h")
+  tab.set_storage_full(false)
+  for _ in 0..3 { other.click("Hint") }
+  expect dreams(other) == ["LAD>SAD", "PAL>ALL", "SIN>PIN"]
+  expect dreams(tab) == ["LAD>AND", "PAL>ALL"]
+  tab.press("h")
+  expect dreams(other) == ["LAD>AND", "PAL>ALL", "SIN>SIP"] and dreams(tab) == dreams(other)
+}
