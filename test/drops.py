@@ -1,16 +1,6 @@
 #!/usr/bin/env python3
 """Drops letters outside the window, where a page test can't point, by driving Chromium itself."""
-import functools
-import http.server
-import json
-import os
-import shutil
-import signal
-import subprocess
-import sys
-import tempfile
-import threading
-import time
+from chromium import Tab, open_tab
 
 CITY = "TRUST ROGUE RISE PLANT CLAY STOCK UPON COACH WEEDY QUIET LINK"
 
@@ -19,46 +9,14 @@ def element(label):
     return f"""document.querySelector('[aria-label="{label}"]')"""
 
 
-class Tab:
-    """Chromium reads its DevTools commands from descriptor 3, and answers on 4."""
-
-    def __init__(self, chromium, profile):
-        self.browser = subprocess.Popen(
-            ["sh", "-c", 'exec "$@" 3<&0 4>&1 >/dev/null 2>&1', "sh", chromium, "--headless",
-             "--no-sandbox", "--remote-debugging-pipe", f"--user-data-dir={profile}"],
-            stdin=subprocess.PIPE, stdout=subprocess.PIPE)
-        self.calls, self.session = 0, {}
-        target = self.call("Target.createTarget", url="about:blank")
-        self.session = self.call("Target.attachToTarget", flatten=True, **target)
-
-    def call(self, method, **params):
-        self.calls += 1
-        command = {"id": self.calls, "method": method, "params": params, **self.session}
-        self.browser.stdin.write(json.dumps(command).encode() + b"\0")
-        self.browser.stdin.flush()
-        while True:
-            reply = json.loads(b"".join(iter(lambda: self.browser.stdout.read(1).strip(b"\0"), b"")))
-            if reply.get("id") == self.calls:
-                assert "error" not in reply, reply
-                return reply["result"]
-
-    def ask(self, script):
-        reply = self.call("Runtime.evaluate", expression=script, returnByValue=True, awaitPromise=True)
-        return reply["result"].get("value")
-
-    def wait_until(self, condition):
-        deadline = time.monotonic() + 60
-        while not self.ask(condition):
-            assert time.monotonic() < deadline, f"it never became true that {condition}"
-            time.sleep(0.05)
-
+class MapTab(Tab):
     def open_city(self, width, height, scrolled):
         self.call("Page.navigate", url="about:blank")
         self.wait_until("location.href == 'about:blank'")
-        self.call("Storage.clearDataForOrigin", origin=address, storageTypes="local_storage")
+        self.call("Storage.clearDataForOrigin", origin=self.address, storageTypes="local_storage")
         self.call("Emulation.setDeviceMetricsOverride",
                   width=width, height=height, deviceScaleFactor=1, mobile=False)
-        self.call("Page.navigate", url=f"{address}/?town=city-1")
+        self.call("Page.navigate", url=f"{self.address}/?town=city-1")
         self.wait_until("localStorage.journal?.includes('city-1')")
         self.ask(f"scrollTo(0, {scrolled}); new Promise(requestAnimationFrame)")
 
@@ -99,11 +57,6 @@ class Tab:
             .join(' ')""")
         assert spelled == expected, f"the windows spell {spelled}"
 
-    def close(self):
-        # Chromium leaves once nobody can send it commands.
-        self.browser.stdin.close()
-        self.browser.wait()
-
 
 def a_drop_above_the_window_books_no_van(tab):
     tab.open_city(600, 700, scrolled=400)
@@ -143,27 +96,7 @@ def a_drag_near_an_edge_or_past_it_scrolls_to_a_house(tab):
         tab.expect_windows(CITY.replace("TRUST", "TCRUST").replace("CLAY", "LAY"))
 
 
-class QuietFiles(http.server.SimpleHTTPRequestHandler):
-    def log_message(self, *_):
-        pass
-
-
-names = [os.environ.get("CHROME"), os.environ.get("CHROME_PATH"),
-         "chrome-headless-shell", "chromium", "chromium-browser", "google-chrome"]
-chromium = next(filter(None, map(shutil.which, filter(None, names))), None)
-if chromium is None:
-    sys.exit("Chromium isn't on the PATH, and CHROME_PATH doesn't name it.")
-
-signal.alarm(300)
-files = functools.partial(QuietFiles, directory=os.environ["SITE"])
-server = http.server.ThreadingHTTPServer(("127.0.0.1", 0), files)
-address = f"http://127.0.0.1:{server.server_port}"
-threading.Thread(target=server.serve_forever, daemon=True).start()
-with tempfile.TemporaryDirectory(ignore_cleanup_errors=True) as profile:
-    tab = Tab(chromium, profile)
-    try:
-        a_drop_above_the_window_books_no_van(tab)
-        a_drop_on_a_house_counts_only_inside_the_window(tab)
-        a_drag_near_an_edge_or_past_it_scrolls_to_a_house(tab)
-    finally:
-        tab.close()
+with open_tab(MapTab) as tab:
+    a_drop_above_the_window_books_no_van(tab)
+    a_drop_on_a_house_counts_only_inside_the_window(tab)
+    a_drag_near_an_edge_or_past_it_scrolls_to_a_house(tab)
