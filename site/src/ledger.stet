@@ -11,7 +11,9 @@ pub view Ledger(plan: Plan, marked: [Van]) {
         "Every house sends one letter away and takes one in. By nightfall, each must spell a new word."
       </p>
     }
-    for index, convoy in convoys_in(plan) key index { <Entry plan={plan} convoy={convoy} marked={marked}/> }
+    for index, convoy in convoys_in(plan) key index {
+      <Entry plan={plan} convoy={convoy} marked={marked}/>
+    }
   </section>
 }
 

@@ -70,7 +70,9 @@ view Household(plan: Plan, house: Size) {
     if @is_lit { <Lamplight/> }
     <Windows plan={plan} house={house}/>
     if day.hour == :morning or @is_dark { <Sign outlook={outlook(plan, house)}/> }
-    if day.hour == :morning and game.dreams.over(house) is some(word) { <Dream word={spelled(word)}/> }
+    if day.hour == :morning and game.dreams.over(house) is some(word) {
+      <Dream word={spelled(word)}/>
+    }
   </AtHouse>
 }
 

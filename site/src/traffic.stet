@@ -10,7 +10,11 @@ import ./routes { Route }
 pub view RouteLine(route: Route) {
   live path = svg_path(route.points)
 
-  <g class="route tint-{route.van.from}" class.marked={game.marked.has(route.van)} aria-hidden="true">
+  <g
+    class="route tint-{route.van.from}"
+    class.marked={game.marked.has(route.van)}
+    aria-hidden="true"
+  >
     <path class="casing" d={@path}/>
     <path class="line" d={@path}/>
     <path class="current" d={@path}/>
