@@ -87,6 +87,35 @@ pub fn is_grand_loop(plan: Plan) -> Bool {
   is_grand
 }
 
+// In a grand loop, the vans lead from any house to house 0.
+pub proof fn leads_to_first_house(plan: Plan, start: Size, is_reached: fn(Size) -> Bool) {
+  require is_one_loop(plan), start < plan.words.size, is_reached(start)
+  require every van in plan.vans {
+    if is_reached(van.from) { is_reached(van.to) }
+  }
+
+  claim is_reached(0)
+
+  prove every trip: List<Size> {
+    if is_round_trip(plan, trip) { is_reached(0) }
+  } by {
+    prove every at in 0..trip.size { trip[at] < plan.words.size }
+    pigeonhole_in_range(trip, house => house, 0, plan.words.size)
+    if trip.find(start) is some(at) { trail_leads_on(plan, trip, at, is_reached) }
+  }
+}
+
+proof fn trail_leads_on(plan: Plan, trail: [Size], at: Int, is_reached: fn(Size) -> Bool) {
+  require is_trail(plan, trail), 0 <= at < trail.size, is_reached(trail[at])
+  require every van in plan.vans {
+    if is_reached(van.from) { is_reached(van.to) }
+  }
+
+  claim is_reached(trail[trail.size - 1])
+
+  if at + 1 < trail.size { trail_leads_on(plan, trail, at + 1, is_reached) }
+}
+
 // No house sends two vans, so two trails from the same house can't part.
 proof fn trails_agree(plan: Plan, a: [Size], b: [Size], step: Int) {
   require is_trail(plan, a), is_trail(plan, b), a[0] == b[0], 0 <= step < min(a.size, b.size)

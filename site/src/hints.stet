@@ -1,5 +1,5 @@
 // A hint gives one more house its dream, from a win that keeps all the player's vans.
-import ./dictionary { Word, everyday_words }
+import ./dictionary { Letter, everyday_words }
 import ./dreams { Dreams }
 import ./nightfall { evening_word, outlook }
 import ./plan { Plan }
@@ -26,7 +26,7 @@ const worth_of_an_everyday_word = 10_000
 const worth_of_a_grand_loop = 100
 const worth_of_the_towns_own_word = 1
 
-fn worth_of_word(word: Word, house: Size, town: Town, showing: Dreams) -> Size {
+fn worth_of_word(word: [Letter], house: Size, town: Town, showing: Dreams) -> Size {
   Size(showing.over(house) == word) * worth_of_a_dream_kept
     + Size(everyday_words.has(word)) * worth_of_an_everyday_word
     + Size(evening_word(town.solution, house) == word) * worth_of_the_towns_own_word

@@ -97,6 +97,14 @@ pub fn wins(plan: Plan) -> Bool {
   plan.houses().all(house => lights_up(plan, house))
 }
 
+pub proof fn words_keep_their_sizes(win: Plan) {
+  require wins(win)
+
+  claim every van in win.vans { word_by_now(win, van.to).size == win.words[van.to].size } by {
+    prove has_moved_well(win, van.to)
+  }
+}
+
 // No letter is lost or made up on the way, whether or not the plan is complete.
 pub proof fn town_keeps_its_letters(plan: Plan) {
   spec houses = range_list(0, plan.words.size)

@@ -118,6 +118,8 @@ pub fn Plan.cancel(edit self, house: Size) {
 }
 
 pub fn Plan.without(self, canceled: [Van]) -> Plan {
+  claim result.words == @words and result.vans == @vans.filter(van => not canceled.has(van))
+
   Plan { words: @words, vans: @vans.filter(van => not canceled.has(van)) }
 }
 

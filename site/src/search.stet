@@ -1,33 +1,85 @@
 // Finds the best way to finish a plan. A city can have millions of wins, so this doesn't try each.
 // It follows one loop at a time, and remembers the worth of each stage that it comes to.
-import ./convoys { is_grand_loop }
-import ./dictionary { Word, is_word }
-import ./household { after_move }
-import ./nightfall { evening_word, wins }
-import ./plan { Plan, Van }
+import ./convoys { is_grand_loop, is_one_loop, leads_to_first_house }
+import ./dictionary { Letter, is_word }
+import ./household { after_move, as_picked }
+import ./nightfall { evening_word, has_moved_well, wins, word_by_now, words_keep_their_sizes }
+import ./plan { Plan, Van, keeps_the_rules }
 
-// This is a win that leaves each of the plan's vans just as it's booked.
-pub fn finishes(win: Plan, plan: Plan) -> Bool {
+part proofs/search
+
+// This lights every house, and leaves each of the plan's vans just as it's booked.
+pub spec fn is_win_for(win: Plan, plan: Plan) -> Bool {
+  win.words == plan.words
+    and (every house in 0..win.words.size { has_moved_well(win, house) })
+    and every van in plan.vans { win.vans.has(van) }
+}
+
+pub spec fn can_win(plan: Plan) -> Bool {
+  any win: Plan { is_win_for(win, plan) }
+}
+
+fn finishes(win: Plan, plan: Plan) -> Bool {
+  claim result == is_win_for(win, plan)
+
   win.words == plan.words and wins(win) and plan.vans.all(van => win.vans.has(van))
 }
 
+// A claim can say that a call of this returns, which it can't say of a closure.
+pub fn appraise(worth: fn(Van, [Letter]) -> Size, van: Van, word: [Letter]) -> Size {
+  worth(van, word)
+}
+
 // A win scores the `worth` of each van with the word that it makes, and more for a grand loop.
-pub fn score(win: Plan, loop_worth: Size, worth: fn(Van, Word) -> Size) -> Int {
-  for_vans = win.vans.sum(van => {
-    if evening_word(win, van.to) is some(word) { Int(worth(van, word)) } else { 0 }
-  })
+pub spec fn true_score(win: Plan, loop_worth: Size, worth: fn(Van, [Letter]) -> Size) -> Int {
+  for_loop = if is_one_loop(win) { Int(loop_worth) } else { 0 }
+  win.vans.sum(van => Int(appraise(worth, van, word_by_now(win, van.to)))) + for_loop
+}
+
+fn score(win: Plan, loop_worth: Size, worth: fn(Van, [Letter]) -> Size) -> Int {
+  claim result == true_score(win, loop_worth, worth)
+
+  var for_vans = 0
+  for at, van in win.vans {
+    invariant for_vans
+      == win.vans[..at].sum(done => Int(appraise(worth, done, word_by_now(win, done.to))))
+
+    for_vans += appraise(
+      worth,
+      van,
+      evening_word(win, van.to) else panic("a win moves every house"),
+    )
+  }
 
   if is_grand_loop(win) { for_vans + loop_worth } else { for_vans }
 }
 
 // Gives the win with the highest score. A tie goes to the first that's found, whichever order the
 // plan's vans were booked in.
-pub fn best_win(plan: Plan, loop_worth: Size, worth: fn(Van, Word) -> Size) -> Plan? {
-  claim if result is some(win) { finishes(win, plan) }
+pub fn best_win(plan: Plan, loop_worth: Size, worth: fn(Van, [Letter]) -> Size) -> Plan? {
+  claim if result is some(win) { is_win_for(win, plan) }
+  claim every other: Plan {
+    if is_win_for(other, plan) {
+      result is some(win)
+        and true_score(win, loop_worth, worth) >= true_score(other, loop_worth, worth)
+    }
+  }
 
   search = Search { moves: moves_in(plan, worth), loop_worth }
+  everyone = first_houses(plan.words.size)
+  prove every other: Plan {
+    if is_win_for(other, plan) {
+      rival = as_rival(other, worth)
+      is_offered(search, rival)
+        and keeps_within(rival.win, everyone)
+        and still_to_score(search, rival, everyone) == true_score(other, loop_worth, worth)
+    }
+  } by {
+    is_a_rival(search, plan, other, worth, everyone)
+  }
+
   var known = Known()
-  best = try search.start_loop(first_houses(plan.words.size), edit known)
+  best = try search.start_loop(everyone, edit known)
   win = Plan(plan.words).with_vans(search.vans_along(best, edit known))
   if not finishes(win, plan) or score(win, loop_worth, worth) != best.worth {
     panic("the search lost its way")
@@ -43,11 +95,33 @@ type Position = Int where 0 <= it < 8
 // This is a set, with a bit for each house.
 type Houses = u16
 
-fn first_houses(count: Size) -> Houses { Houses((1 << count) - 1) }
+fn first_houses(count: Size) -> Houses {
+  require 0 < count <= 16
 
-fn is_among(house: House, houses: Houses) -> Bool { ((houses >> house) & 1) == 1 }
+  claim every house: Int { holds(result, house) == (0 <= house < count) }
 
-fn without_house(houses: Houses, house: House) -> Houses { houses & ~(Houses(1) << house) }
+  Houses((1 << count) - 1)
+}
+
+fn is_among(house: House, houses: Houses) -> Bool {
+  claim result == holds(houses, house)
+
+  ((houses >> house) & 1) == 1
+}
+
+fn first_among(houses: Houses) -> House {
+  require houses != 0
+
+  claim holds(houses, result) and (result == 0 or not holds(houses, 0))
+
+  House(houses.trailing_zeros())
+}
+
+fn without_house(houses: Houses, house: House) -> Houses {
+  claim is_without(result, houses, house)
+
+  houses & ~(Houses(1) << house)
+}
 
 // A letter that moves out of its home.
 data Leaver { home: House, position: Position }
@@ -56,7 +130,9 @@ data Leaver { home: House, position: Position }
 data Move { van: Van, next: Leaver, worth: Size }
 
 // Lists the moves for each letter of each house.
-fn moves_in(plan: Plan, worth: fn(Van, Word) -> Size) -> List<List<List<Move>>> {
+fn moves_in(plan: Plan, worth: fn(Van, [Letter]) -> Size) -> List<List<List<Move>>> {
+  claim lists_every_move(result, plan, worth)
+
   List.filled_by(plan.words.size, home => {
     List.filled_by(plan.words[home].size, position => {
       moves_for(plan, Leaver { home, position }, worth)
@@ -64,11 +140,23 @@ fn moves_in(plan: Plan, worth: fn(Van, Word) -> Size) -> List<List<List<Move>>> 
   })
 }
 
-fn moves_for(plan: Plan, leaver: Leaver, worth: fn(Van, Word) -> Size) -> List<Move> {
+fn moves_for(plan: Plan, leaver: Leaver, worth: fn(Van, [Letter]) -> Size) -> List<Move> {
+  claim every next: Leaver { has_best_move(result, plan, leaver, next, worth) }
+
   var found = List<Move>()
   for home, word in plan.words {
+    invariant every next: Leaver {
+      if next.home < home { has_best_move(found, plan, leaver, next, worth) }
+    }
+
     if home == leaver.home { continue }
     for position in 0..word.size {
+      invariant every next: Leaver {
+        if next.home < home or (next.home == home and next.position < position) {
+          has_best_move(found, plan, leaver, next, worth)
+        }
+      }
+
       if best_move(plan, leaver, Leaver { home, position }, worth) is some(move) {
         found.push(move)
       }
@@ -79,16 +167,34 @@ fn moves_for(plan: Plan, leaver: Leaver, worth: fn(Van, Word) -> Size) -> List<M
 }
 
 // The choice of a gap matters to no other house, so only the best one is kept.
-fn best_move(plan: Plan, leaver: Leaver, next: Leaver, worth: fn(Van, Word) -> Size) -> Move? {
+fn best_move(plan: Plan, leaver: Leaver, next: Leaver, worth: fn(Van, [Letter]) -> Size) -> Move? {
+  claim if result is some(move) { move.next == next }
+  claim every van: Van {
+    if is_open(van, plan, leaver, next) {
+      appraise(worth, van, word_made(van, plan, next)) returns _
+        and result is some(move)
+        and move.worth >= appraise(worth, van, word_made(van, plan, next))
+    }
+  }
+
   morning = plan.words[next.home]
   var best: Move? = none
   for gap in 0..morning.size + 1 {
+    invariant if best is some(move) { move.next == next }
+    invariant every tried: Van {
+      if is_open(tried, plan, leaver, next) and tried.gap < gap {
+        appraise(worth, tried, word_made(tried, plan, next)) returns _
+          and best is some(move)
+          and move.worth >= appraise(worth, tried, word_made(tried, plan, next))
+      }
+    }
+
     van = Van { from: leaver.home, leaver: leaver.position, to: next.home, gap }
     if would_displace(van, plan) { continue }
     word = after_move(morning, next.position, plan.cargo(van), gap)
     if word == morning or not is_word(word) { continue }
-    move = Move { van, next, worth: worth(van, word) }
-    if best is some(rival) and rival.worth >= move.worth { continue }
+    move = Move { van, next, worth: appraise(worth, van, word) }
+    if best is some(so_far) and so_far.worth >= move.worth { continue }
     best = move
   }
 
@@ -122,12 +228,29 @@ type Search { moves: List<List<List<Move>>>, loop_worth: Size }
 
 // Every house has to be in some loop, so a new one may as well start at the first that's waiting.
 fn Search.start_loop(self, waiting: Houses, edit known: Known) -> Rest? {
-  home = House(waiting.trailing_zeros())
+  proved require is_sound(self, known)
+  claim is_sound(self, known)
+  claim every rival: Rival {
+    if is_offered(self, rival) and keeps_within(rival.win, waiting) {
+      result is some(rest) and rest.worth >= still_to_score(self, rival, waiting)
+    }
+  } by {
+    starts_a_loop(self, rival, waiting, first_among(waiting))
+  }
+
+  home = first_among(waiting)
   var best: Rest? = none
   for position in 0..@moves[home].size {
+    invariant is_sound(self, known)
+    invariant every tried: Leaver {
+      if tried.home == home and tried.position < position {
+        is_unbeaten(self, Stage { waiting, first: tried, last: tried }, best?.worth)
+      }
+    }
+
     first = Leaver { home, position }
     rest = @rest_from(Stage { waiting, first, last: first }, edit known) else continue
-    if best is some(rival) and rival.worth >= rest.worth { continue }
+    if best is some(so_far) and so_far.worth >= rest.worth { continue }
     best = rest
   }
 
@@ -135,6 +258,9 @@ fn Search.start_loop(self, waiting: Houses, edit known: Known) -> Rest? {
 }
 
 fn Search.rest_from(self, stage: Stage, edit known: Known) -> Rest? {
+  proved require is_sound(self, known)
+  claim is_sound(self, known) and is_unbeaten(self, stage, result?.worth)
+
   if known.get(stage.number()) is some(worth) { return Rest { stage, worth: try worth } }
   choice = @best_choice(stage, edit known)
   known[stage.number()] = choice?.worth
@@ -142,11 +268,31 @@ fn Search.rest_from(self, stage: Stage, edit known: Known) -> Rest? {
 }
 
 fn Search.best_choice(self, stage: Stage, edit known: Known) -> Choice? {
+  proved require is_sound(self, known)
+  claim is_sound(self, known)
+  claim every rival: Rival {
+    if is_offered(self, rival) and passes(rival.win, stage) {
+      result is some(choice) and choice.worth >= still_to_score(self, rival, stage.waiting)
+    }
+  } by {
+    has_a_move(self, rival, stage)
+  }
+
+  moves = @moves[stage.last.home][stage.last.position]
   var best: Choice? = none
-  for move in @moves[stage.last.home][stage.last.position] {
+  for at, move in moves {
+    invariant is_sound(self, known)
+    invariant every rival: Rival {
+      if is_offered(self, rival)
+          and passes(rival.win, stage)
+          and has_match(moves[..at], rival, stage.last) {
+        best is some(choice) and choice.worth >= still_to_score(self, rival, stage.waiting)
+      }
+    }
+
     rest = @rest_after(stage, move.next, edit known) else continue
     worth = move.worth + rest.worth
-    if best is some(rival) and rival.worth >= worth { continue }
+    if best is some(so_far) and so_far.worth >= worth { continue }
     best = Choice { van: move.van, next: rest.stage, worth }
   }
 
@@ -155,6 +301,24 @@ fn Search.best_choice(self, stage: Stage, edit known: Known) -> Choice? {
 
 // What follows once the stage's last leaver has settled in the home of `next`.
 fn Search.rest_after(self, stage: Stage, next: Leaver, edit known: Known) -> Rest? {
+  proved require is_sound(self, known)
+  claim is_sound(self, known)
+  claim every rival: Rival {
+    if is_offered(self, rival)
+        and passes(rival.win, stage)
+        and drives(rival.win, stage.last, next) {
+      result is some(rest)
+        and worth_at(rival, next.home) + rest.worth >= still_to_score(self, rival, stage.waiting)
+    }
+  } by {
+    others = without_house(stage.waiting, next.home)
+    takes_a_step(rival, stage, next, others)
+    none_are_waiting(rival)
+    if next == stage.first and others != 0 and is_one_loop(rival.win) {
+      one_loop_is_all(rival.win, others)
+    }
+  }
+
   if not is_among(next.home, stage.waiting) { return none }
   waiting = without_house(stage.waiting, next.home)
   if next.home != stage.first.home {
@@ -169,8 +333,12 @@ fn Search.rest_after(self, stage: Stage, next: Leaver, edit known: Known) -> Res
 }
 
 fn Search.vans_along(self, rest: Rest, edit known: Known) -> List<Van> {
+  proved require is_sound(self, known)
+
   var vans = List<Van>(), next = rest.stage
   while next is some(stage) {
+    invariant is_sound(self, known)
+
     choice = @best_choice(stage, edit known) else panic("a stage that has a worth has a way on")
     vans.push(choice.van)
     next = choice.next

@@ -24,7 +24,7 @@ test "a plan can't win with a bad word, or with a house that's left out" {
 }
 
 // This gives each van and word a worth that follows no pattern.
-fn odd_worth(booked: Van, word: Word) -> Size {
+fn odd_worth(booked: Van, word: [Letter]) -> Size {
   (booked.from * 7 + booked.leaver * 5 + booked.gap * 3 + word.sum(letter => Size(letter))) % 11
 }
 

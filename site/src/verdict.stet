@@ -1,19 +1,55 @@
 // What Check finds out about a plan.
-import ./convoys { is_grand_loop }
-import ./nightfall { wins }
+import ./convoys { is_grand_loop, is_one_loop }
+import ./dictionary { Letter }
+import ./nightfall { wins, words_keep_their_sizes }
 import ./plan { Plan, Van }
-import ./search { best_win }
+import ./search { best_win, can_win, is_win_for, true_score }
+
+part proofs/verdict
 
 pub type Verdict = wins | can_win_grandly | can_win | cannot_win(marked: List<Van>)
 
 pub fn verdict_on(plan: Plan) -> Verdict {
+  claim (result == :wins) == wins(plan)
+  claim (result is :cannot_win(_)) == not can_win(plan)
+  claim (result == :can_win_grandly)
+    == (not wins(plan) and any win: Plan { is_win_for(win, plan) and is_one_loop(win) })
+  claim if result is :cannot_win(marked) {
+    not marked.is_empty()
+      and (every van in marked { plan.vans.has(van) })
+      and can_win(plan.without(marked))
+  }
+
+  prove if wins(plan) { is_win_for(plan, plan) }
   if wins(plan) { return :wins }
-  win = best_win(plan, 1, (_, _) => 0) else return :cannot_win(vans_to_cancel(plan))
+  win = grandest_win(plan) else return :cannot_win(vans_to_cancel(plan))
   if is_grand_loop(win) { :can_win_grandly } else { :can_win }
 }
 
+fn grandest_win(plan: Plan) -> Plan? {
+  claim if result is some(win) { is_win_for(win, plan) }
+  claim every other: Plan {
+    if is_win_for(other, plan) {
+      result is some(win) and (is_one_loop(win) or not is_one_loop(other))
+    }
+  } by {
+    scores_only_its_loop(other)
+    if result is some(win) {
+      scores_only_its_loop(win)
+      prove true_score(win, 1, no_worth) >= true_score(other, 1, no_worth)
+    }
+  }
+
+  best_win(plan, 1, no_worth)
+}
+
+fn no_worth(_: Van, _: [Letter]) -> Size { 0 }
+
 // The fewest vans to cancel are those that are missing from the win that spares the most.
 fn vans_to_cancel(plan: Plan) -> List<Van> {
+  claim every van in result { plan.vans.has(van) }
+  claim can_win(plan.without(result))
+
   win = best_win(Plan(plan.words), 0, (van, _) => worth_of_sparing(van, plan)) else {
     panic("every town can be won")
   }
