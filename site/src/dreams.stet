@@ -12,11 +12,19 @@ pub type Dreams { pub readonly win: Plan, pub readonly houses: List<Size> }
 pub fn Dreams.new(take win: Plan, houses: [Size]) -> Dreams {
   proved require wins(win)
 
+  claim result.win == win
+  claim every house: Size {
+    result.houses.has(house) == (houses.has(house) and house < win.words.size)
+  }
+
   Dreams { houses: houses.filter(house => house < win.words.size), win }
 }
 
 // Unless the saved vans win, the dreams are from the move that the town was built from.
 pub fn Dreams.from_saved(town: Town, houses: [Size], vans: [Van]) -> Dreams {
+  claim result.win.words == town.solution.words
+  claim if vans.is_empty() and town.solution.words.size > 0 { result.win == town.solution }
+
   saved = Plan(town.solution.words).with_vans(vans)
   Dreams(if wins(saved) { saved } else { town.solution }, houses)
 }
@@ -24,6 +32,14 @@ pub fn Dreams.from_saved(town: Town, houses: [Size], vans: [Van]) -> Dreams {
 // Most dreams need no vans, which keeps the journal small and quick to save.
 pub fn Dreams.vans_to_save(self, town: Town) -> List<Van> {
   if @kept_by(town.solution) == @houses { [] } else { @win.vans }
+}
+
+// The dreams that are saved are the ones that come back.
+pub proof fn dreams_read_back(dreams: Dreams, town: Town, house: Size) {
+  require dreams.win.words == town.solution.words
+
+  claim Dreams.from_saved(town, dreams.houses, dreams.vans_to_save(town)).over(house)
+    == dreams.over(house)
 }
 
 pub fn Dreams.over(self, house: Size) -> Word? {

@@ -1,9 +1,9 @@
 // A hint gives one more house its dream, from a win that keeps all the player's vans.
 import ./dictionary { Letter, everyday_words }
 import ./dreams { Dreams }
-import ./nightfall { evening_word, outlook }
+import ./nightfall { evening_word, has_moved_well, outlook }
 import ./plan { Plan }
-import ./search { best_win }
+import ./search { best_win, can_win, is_win_for }
 import ./town { Town }
 
 // The dreams that show after a hint. There's no `house` if each had its dream already.
@@ -11,12 +11,26 @@ pub data Hint { dreams: Dreams, house: Size? }
 
 // This is none if the plan can't win.
 pub fn hint_for(town: Town, plan: Plan, showing: Dreams) -> Hint? {
+  claim (result is not none) == can_win(plan)
+  claim if result is some(hint) { is_win_for(hint.dreams.win, plan) }
+
+  // A dream that stays up keeps its word, and the new one is for a house that's left with none.
+  claim if result is some(Hint { dreams, house: hinted }) {
+    (every house in dreams.houses { house == hinted or showing.over(house) == dreams.over(house) })
+      and match hinted {
+        some(house) => dreams.houses.has(house) and showing.over(house) != dreams.over(house)
+        none => every house in 0..plan.words.size { dreams.houses.has(house) }
+      }
+  }
+
   win = try best_win(plan, worth_of_a_grand_loop, (van, word) => {
     worth_of_word(word, van.to, town, showing)
   })
 
   kept = showing.kept_by(win)
   house = next_dreamer(town, plan, kept) else return Hint { dreams: Dreams(win, kept), house: none }
+  prove has_moved_well(win, house)
+  prove evening_word(win, house) is not none
   Hint { dreams: Dreams(win, kept + [house]), house }
 }
 

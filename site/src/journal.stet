@@ -78,7 +78,8 @@ pub fn Journal.record_plan(edit self, today: Visit) {
 
 pub fn Journal.record_dreams(edit self, today: Visit, dreams: Dreams) {
   spec before = (old self).entry(today.place)
-  claim @entry(today.place).dreamers == dreams.houses and @entry(today.place).vans == before.vans
+  claim @entry(today.place)
+    == Entry { ..before, dreamers: dreams.houses, dream_vans: dreams.vans_to_save(today.town) }
   claim agree_elsewhere(self, old self, today.place)
 
   edit entry = @entries.get_or_insert(today.place.code(), Entry {})

@@ -9,16 +9,24 @@ part proofs/verdict
 
 pub type Verdict = wins | can_win_grandly | can_win | cannot_win(marked: List<Van>)
 
-pub fn verdict_on(plan: Plan) -> Verdict {
-  claim (result == :wins) == wins(plan)
-  claim (result is :cannot_win(_)) == not can_win(plan)
-  claim (result == :can_win_grandly)
-    == (not wins(plan) and any win: Plan { is_win_for(win, plan) and is_one_loop(win) })
-  claim if result is :cannot_win(marked) {
-    not marked.is_empty()
+pub spec fn is_right_about(verdict: Verdict, plan: Plan) -> Bool {
+  can_win_grandly = any win: Plan { is_win_for(win, plan) and is_one_loop(win) }
+  match verdict {
+    :wins => wins(plan) and can_win(plan)
+    :can_win_grandly => not wins(plan) and can_win_grandly
+    :can_win => not wins(plan) and can_win(plan) and not can_win_grandly
+    :cannot_win(marked) => not can_win(plan)
       and (every van in marked { plan.vans.has(van) })
       and can_win(plan.without(marked))
   }
+}
+
+pub fn verdict_on(plan: Plan) -> Verdict {
+  claim is_right_about(result, plan)
+
+  // Nobody is told to give up on a plan that can win, or that it can't without being shown why.
+  claim (result is :cannot_win(_)) == not can_win(plan)
+  claim if result is :cannot_win(marked) { not marked.is_empty() }
 
   prove if wins(plan) { is_win_for(plan, plan) }
   if wins(plan) { return :wins }

@@ -7,8 +7,9 @@ import ./hints { hint_for }
 import ./nightfall { has_moved_well, is_complete, lights_up, wins }
 import ./places { Place }
 import ./plan { Plan, Van, after_booking }
+import ./search { can_win, is_win_for }
 import ./town { Town }
-import ./verdict { Verdict, verdict_on }
+import ./verdict { Verdict, is_right_about, verdict_on }
 
 pub type Hour = morning | moving | night
 
@@ -34,6 +35,10 @@ pub type Visit {
   claim every method except [follow_saved] {
     if old @hour != :morning { @plan == old @plan }
   }
+  // An answer ends when the plan changes or the bell rings, so a verdict is never out of date.
+  claim every method { @plan == old @plan or @answer is none }
+  claim @hour == :morning or @answer is none
+  claim if @answer is some(:verdict(verdict)) { is_right_about(verdict, @plan) }
   // Only these change the hour, and each of them claims how.
   claim every method except [ring_bell, fall_night, return_to_morning, follow_saved] {
     @hour == old @hour
@@ -96,11 +101,18 @@ pub fn Visit.step_back(edit self) {
 }
 
 pub fn Visit.check(edit self) {
+  claim identical(self, Visit { ..old self, answer: @answer })
+  claim if @hour == :morning { @answer is some(:verdict(_)) }
+
   if @hour == :morning { @answer = :verdict(verdict_on(@plan)) }
 }
 
 // Gives the dreams that should show now, or none if there's no change.
 pub fn Visit.ask_for_hint(edit self, showing: Dreams) -> Dreams? {
+  claim identical(self, Visit { ..old self, answer: @answer })
+  claim if result is some(dreams) { is_win_for(dreams.win, @plan) }
+  claim if @hour == :morning { (@answer is some(:verdict(_))) == not can_win(@plan) }
+
   if @hour != :morning { return none }
   hint = hint_for(@town, @plan, showing) else {
     @check()
@@ -119,6 +131,8 @@ pub fn Visit.ask_for_hint(edit self, showing: Dreams) -> Dreams? {
 
 // Hint's sentence goes once the dreams that it speaks of have been forgotten.
 pub fn Visit.follow_dreams(edit self, showing: Dreams) {
+  claim identical(self, Visit { ..old self, answer: @answer })
+
   is_stale = match @answer {
     some(:new_dream(house, word, _)) => showing.over(house) != word
     some(:no_dream_left) => @plan.houses().any(house => showing.over(house) is none)
@@ -133,6 +147,11 @@ pub fn Visit.marked(self) -> List<Van> {
 }
 
 pub fn Visit.cancel_marked(edit self) {
+  claim @plan.vans == (old @plan).vans.filter(van => not (old self).marked().has(van))
+
+  // The player is never left stuck by doing what Check said.
+  claim if old @answer is some(:verdict(_)) { can_win(@plan) }
+
   marked = @marked()
   if marked.is_empty() { return }
   @change_to(@plan.without(marked))
