@@ -1,13 +1,24 @@
 // What Check finds out about a plan.
 import ./convoys { is_grand_loop, is_one_loop }
 import ./dictionary { Letter }
-import ./nightfall { wins, words_keep_their_sizes }
+import ./nightfall { wins, word_by_now, words_keep_their_sizes }
 import ./plan { Plan, Van }
-import ./search { best_win, can_win, is_win_for, true_score }
+import ./search { appraise, best_win, can_win, is_win_for, true_score }
 
 part proofs/verdict
 
 pub type Verdict = wins | can_win_grandly | can_win | cannot_win(marked: List<Van>)
+
+spec fn spared_by(win: Plan, plan: Plan) -> Int { plan.vans.count(van => win.vans.has(van)) }
+
+// No win does without fewer of the plan's vans.
+pub spec fn are_fewest(marked: [Van], plan: Plan) -> Bool {
+  every win: Plan {
+    if win.words == plan.words and wins(win) {
+      spared_by(win, plan) <= plan.vans.size - marked.size
+    }
+  }
+}
 
 pub spec fn is_right_about(verdict: Verdict, plan: Plan) -> Bool {
   can_win_grandly = any win: Plan { is_win_for(win, plan) and is_one_loop(win) }
@@ -18,6 +29,7 @@ pub spec fn is_right_about(verdict: Verdict, plan: Plan) -> Bool {
     :cannot_win(marked) => not can_win(plan)
       and (every van in marked { plan.vans.has(van) })
       and can_win(plan.without(marked))
+      and are_fewest(marked, plan)
   }
 }
 
@@ -57,19 +69,53 @@ fn no_worth(_: Van, _: [Letter]) -> Size { 0 }
 fn vans_to_cancel(plan: Plan) -> List<Van> {
   claim every van in result { plan.vans.has(van) }
   claim can_win(plan.without(result))
+  claim are_fewest(result, plan)
 
-  win = best_win(Plan(plan.words), 0, (van, _) => worth_of_sparing(van, plan)) else {
-    panic("every town can be won")
+  worths = worths_of_sparing(plan)
+  win = win_sparing_most(plan, (van, _) => worths.get(van) else 0)
+  marked = plan.vans.filter(van => not win.vans.has(van))
+  prove is_win_for(win, plan.without(marked))
+  prove marked.size == plan.vans.size - spared_by(win, plan)
+  prove every other: Plan {
+    if other.words == plan.words and wins(other) { spared_by(other, plan) <= spared_by(win, plan) }
   }
 
-  plan.vans.filter(van => not win.vans.has(van))
+  marked
+}
+
+fn win_sparing_most(plan: Plan, worth: fn(Van, [Letter]) -> Size) -> Plan {
+  proved require every van: Van {
+    every word: List<Letter> { is_worth_of_sparing(appraise(worth, van, word), van, plan) }
+  }
+
+  require plan.words.size <= 16
+
+  claim result.words == plan.words and wins(result)
+  claim every other: Plan {
+    if other.words == plan.words and wins(other) {
+      spared_by(other, plan) <= spared_by(result, plan)
+    }
+  } by {
+    prove is_win_for(other, Plan(plan.words))
+    scores_by_vans_spared(other, plan, worth)
+    scores_by_vans_spared(result, plan, worth)
+    prove true_score(result, 0, worth) >= true_score(other, 0, worth)
+  }
+
+  best_win(Plan(plan.words), 0, worth) else panic("every town can be won")
 }
 
 const worth_of_a_van = 1 << 20
 const worth_of_being_first = 1 << 15
 
 // One more van outweighs any order of booking, and in that order each outweighs all that follow.
-fn worth_of_sparing(van: Van, plan: Plan) -> Size {
-  turn = plan.vans.find(van) else return 0
-  worth_of_a_van + (worth_of_being_first >> turn)
+fn worths_of_sparing(plan: Plan) -> Map<Van, Size> {
+  claim every van: Van { is_worth_of_sparing(result.get(van) else 0, van, plan) }
+
+  var worths = Map<Van, Size>()
+  for turn, van in plan.vans {
+    worths[van] = worth_of_a_van + (worth_of_being_first >> turn)
+  }
+
+  worths
 }

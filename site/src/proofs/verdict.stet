@@ -8,3 +8,57 @@ proof fn scores_only_its_loop(win: Plan) {
 
   words_keep_their_sizes(win)
 }
+
+proof fn shared_vans_count_alike(a: Plan, b: Plan) {
+  claim a.vans.count(van => b.vans.has(van)) <= b.vans.count(van => a.vans.has(van))
+
+  prove a.vans.all_distinct(van => van)
+
+  pigeonhole(
+    a.vans.filter(van => b.vans.has(van)),
+    van => van,
+    b.vans.filter(van => a.vans.has(van)),
+  )
+}
+
+spec fn is_worth_of_sparing(worth: Int, van: Van, plan: Plan) -> Bool {
+  if plan.vans.has(van) {
+    worth_of_a_van <= worth <= worth_of_a_van + worth_of_being_first
+  } else {
+    worth == 0
+  }
+}
+
+proof fn scores_by_vans_spared(win: Plan, plan: Plan, worth: fn(Van, [Letter]) -> Size) {
+  require wins(win), win.words.size <= 16
+  require every van: Van {
+    every word: List<Letter> { is_worth_of_sparing(appraise(worth, van, word), van, plan) }
+  }
+
+  spec spared = spared_by(win, plan)
+  claim spared * worth_of_a_van <= true_score(win, 0, worth) < (spared + 1) * worth_of_a_van
+
+  words_keep_their_sizes(win)
+  shared_vans_count_alike(win, plan)
+  shared_vans_count_alike(plan, win)
+  pigeonhole_in_range(win.vans, van => van.from, 0, 16)
+  prove spared == win.vans.count(van => plan.vans.has(van))
+  prove every van in win.vans {
+    is_worth_of_sparing(appraise(worth, van, word_by_now(win, van.to)), van, plan)
+  }
+
+  spec least = win.vans.sum(van => worth_of_a_van * Int(plan.vans.has(van)))
+  prove least == spared * worth_of_a_van
+  prove win.vans.sum(van => worth_of_a_van * Int(plan.vans.has(van)) + worth_of_being_first)
+    == least + win.vans.size * worth_of_being_first
+  sum_le(
+    win.vans,
+    van => worth_of_a_van * Int(plan.vans.has(van)),
+    van => Int(appraise(worth, van, word_by_now(win, van.to))),
+  )
+  sum_le(
+    win.vans,
+    van => Int(appraise(worth, van, word_by_now(win, van.to))),
+    van => worth_of_a_van * Int(plan.vans.has(van)) + worth_of_being_first,
+  )
+}
