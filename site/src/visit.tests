@@ -1,3 +1,4 @@
+import ./dreams { Dreams }
 import ./helpers { van }
 import ./places { first_place }
 
@@ -17,19 +18,50 @@ test "the lights wait for the bell and then for night, and go out in the morning
 }
 
 type House = Int where 0 <= it <= 2
-type Step = book(House) | cancel(House) | clear | undo | ring | dusk | dawn | other_tab(House)
 
-// These vans never clash, so the model needs no rule for that, and three make a complete plan.
+type Step =
+  | book(House)
+  | cancel(House)
+  | clear
+  | undo
+  | ring
+  | dusk
+  | dawn
+  | other_tab(House)
+  | blunder
+  | check
+  | hint
+  | cancel_marked
+
+// This takes the place of the first winning van, and PAL can make no word with it.
+const bad_van = van(0, 1, 1, 0)
+
+// These vans clash only if they leave the same house, and three make a complete plan.
 test "a visit agrees with a plain stack of plans" (steps: List<Step>) {
   var today = Visit(first_place, winning_vans)
-  var plans: List<List<Van>> = [winning_vans], hour = Hour.morning
+  var plans: List<List<Van>> = [winning_vans], hour = Hour.morning, has_answer = false
   for step in steps {
     vans = copy plans[plans.size - 1]
     var changed: List<Van>? = none
     match step {
-      :book(house) => {
-        today.book(winning_vans[house])
-        if not vans.has(winning_vans[house]) { changed = vans + [winning_vans[house]] }
+      :book(_) | :blunder => {
+        chosen = if step is :book(house) { winning_vans[house] } else { bad_van }
+        today.book(chosen)
+        if not vans.has(chosen) {
+          changed = vans.filter(booked => booked.from != chosen.from) + [chosen]
+        }
+      }
+      :check => {
+        today.check()
+        has_answer = true
+      }
+      :hint => {
+        _ = today.ask_for_hint(Dreams(copy today.town.solution, []))
+        has_answer = true
+      }
+      :cancel_marked => {
+        today.cancel_marked()
+        if has_answer and vans.has(bad_van) { changed = vans.filter(booked => booked != bad_van) }
       }
       :cancel(house) => {
         today.cancel(house)
@@ -65,5 +97,9 @@ test "a visit agrees with a plain stack of plans" (steps: List<Step>) {
     if hour == :morning and changed is some(next) { plans.push(next) }
     expect today.plan.vans == plans[plans.size - 1] and today.hour == hour
     expect today.can_step_back() == (plans.size > 1)
+
+    if today.plan.vans != vans or hour != :morning { has_answer = false }
+    expect (today.answer is not none) == has_answer
+    expect today.marked() == vans.filter(booked => has_answer and booked == bad_van)
   }
 }
