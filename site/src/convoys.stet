@@ -99,7 +99,6 @@ pub proof fn leads_to_first_house(plan: Plan, start: Size, is_reached: fn(Size) 
   prove every trip: List<Size> {
     if is_round_trip(plan, trip) { is_reached(0) }
   } by {
-    prove every at in 0..trip.size { trip[at] < plan.words.size }
     pigeonhole_in_range(trip, house => house, 0, plan.words.size)
     if trip.find(start) is some(at) { trail_leads_on(plan, trip, at, is_reached) }
   }

@@ -100,9 +100,7 @@ pub fn wins(plan: Plan) -> Bool {
 pub proof fn words_keep_their_sizes(win: Plan) {
   require wins(win)
 
-  claim every van in win.vans { word_by_now(win, van.to).size == win.words[van.to].size } by {
-    prove has_moved_well(win, van.to)
-  }
+  claim every van in win.vans { word_by_now(win, van.to).size == win.words[van.to].size }
 }
 
 // No letter is lost or made up on the way, whether or not the plan is complete.

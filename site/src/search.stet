@@ -67,6 +67,8 @@ pub fn best_win(plan: Plan, loop_worth: Size, worth: fn(Van, [Letter]) -> Size) 
 
   search = Search { moves: moves_in(plan, worth), loop_worth }
   everyone = first_houses(plan.words.size)
+
+  // Each win that keeps the plan's vans is among those that the search weighs, at its true score.
   prove every other: Plan {
     if is_win_for(other, plan) {
       rival = as_rival(other, worth)
@@ -145,10 +147,6 @@ fn moves_for(plan: Plan, leaver: Leaver, worth: fn(Van, [Letter]) -> Size) -> Li
 
   var found = List<Move>()
   for home, word in plan.words {
-    invariant every next: Leaver {
-      if next.home < home { has_best_move(found, plan, leaver, next, worth) }
-    }
-
     if home == leaver.home { continue }
     for position in 0..word.size {
       invariant every next: Leaver {
@@ -180,7 +178,6 @@ fn best_move(plan: Plan, leaver: Leaver, next: Leaver, worth: fn(Van, [Letter]) 
   morning = plan.words[next.home]
   var best: Move? = none
   for gap in 0..morning.size + 1 {
-    invariant if best is some(move) { move.next == next }
     invariant every tried: Van {
       if is_open(tried, plan, leaver, next) and tried.gap < gap {
         appraise(worth, tried, word_made(tried, plan, next)) returns _
@@ -234,14 +231,11 @@ fn Search.start_loop(self, waiting: Houses, edit known: Known) -> Rest? {
     if is_offered(self, rival) and keeps_within(rival.win, waiting) {
       result is some(rest) and rest.worth >= still_to_score(self, rival, waiting)
     }
-  } by {
-    starts_a_loop(self, rival, waiting, first_among(waiting))
   }
 
   home = first_among(waiting)
   var best: Rest? = none
   for position in 0..@moves[home].size {
-    invariant is_sound(self, known)
     invariant every tried: Leaver {
       if tried.home == home and tried.position < position {
         is_unbeaten(self, Stage { waiting, first: tried, last: tried }, best?.worth)
@@ -274,14 +268,11 @@ fn Search.best_choice(self, stage: Stage, edit known: Known) -> Choice? {
     if is_offered(self, rival) and passes(rival.win, stage) {
       result is some(choice) and choice.worth >= still_to_score(self, rival, stage.waiting)
     }
-  } by {
-    has_a_move(self, rival, stage)
   }
 
   moves = @moves[stage.last.home][stage.last.position]
   var best: Choice? = none
   for at, move in moves {
-    invariant is_sound(self, known)
     invariant every rival: Rival {
       if is_offered(self, rival)
           and passes(rival.win, stage)
@@ -313,7 +304,6 @@ fn Search.rest_after(self, stage: Stage, next: Leaver, edit known: Known) -> Res
   } by {
     others = without_house(stage.waiting, next.home)
     takes_a_step(rival, stage, next, others)
-    none_are_waiting(rival)
     if next == stage.first and others != 0 and is_one_loop(rival.win) {
       one_loop_is_all(rival.win, others)
     }
@@ -337,8 +327,6 @@ fn Search.vans_along(self, rest: Rest, edit known: Known) -> List<Van> {
 
   var vans = List<Van>(), next = rest.stage
   while next is some(stage) {
-    invariant is_sound(self, known)
-
     choice = @best_choice(stage, edit known) else panic("a stage that has a worth has a way on")
     vans.push(choice.van)
     next = choice.next

@@ -1,7 +1,7 @@
 // What Check finds out about a plan.
 import ./convoys { is_grand_loop, is_one_loop }
 import ./dictionary { Letter }
-import ./nightfall { wins, word_by_now, words_keep_their_sizes }
+import ./nightfall { wins, word_by_now }
 import ./plan { Plan, Van }
 import ./search { appraise, best_win, can_win, is_win_for, true_score }
 
@@ -40,7 +40,6 @@ pub fn verdict_on(plan: Plan) -> Verdict {
   claim (result is :cannot_win(_)) == not can_win(plan)
   claim if result is :cannot_win(marked) { not marked.is_empty() }
 
-  prove if wins(plan) { is_win_for(plan, plan) }
   if wins(plan) { return :wins }
   win = grandest_win(plan) else return :cannot_win(vans_to_cancel(plan))
   if is_grand_loop(win) { :can_win_grandly } else { :can_win }
@@ -76,9 +75,6 @@ fn vans_to_cancel(plan: Plan) -> List<Van> {
   marked = plan.vans.filter(van => not win.vans.has(van))
   prove is_win_for(win, plan.without(marked))
   prove marked.size == plan.vans.size - spared_by(win, plan)
-  prove every other: Plan {
-    if other.words == plan.words and wins(other) { spared_by(other, plan) <= spared_by(win, plan) }
-  }
 
   marked
 }
@@ -96,10 +92,8 @@ fn win_sparing_most(plan: Plan, worth: fn(Van, [Letter]) -> Size) -> Plan {
       spared_by(other, plan) <= spared_by(result, plan)
     }
   } by {
-    prove is_win_for(other, Plan(plan.words))
     scores_by_vans_spared(other, plan, worth)
     scores_by_vans_spared(result, plan, worth)
-    prove true_score(result, 0, worth) >= true_score(other, 0, worth)
   }
 
   best_win(Plan(plan.words), 0, worth) else panic("every town can be won")

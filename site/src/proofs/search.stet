@@ -101,25 +101,6 @@ spec fn is_sound(search: Search, known: Known) -> Bool {
   }
 }
 
-proof fn has_a_move(search: Search, rival: Rival, stage: Stage) {
-  require is_offered(search, rival), passes(rival.win, stage)
-
-  claim stage.last.home < search.moves.size
-    and stage.last.position < search.moves[stage.last.home].size
-  claim has_match(search.moves[stage.last.home][stage.last.position], rival, stage.last)
-}
-
-proof fn starts_a_loop(search: Search, rival: Rival, waiting: Houses, home: House) {
-  require is_offered(search, rival), keeps_within(rival.win, waiting)
-  require holds(waiting, home), home == 0 or not holds(waiting, 0)
-
-  claim home < search.moves.size and any first: Leaver {
-    first.home == home
-      and first.position < search.moves[home].size
-      and passes(rival.win, Stage { waiting, first, last: first })
-  }
-}
-
 spec fn is_without(fewer: Houses, houses: Houses, gone: Int) -> Bool {
   every house: Int {
     holds(fewer, house) == (holds(houses, house) and house != gone)
@@ -139,8 +120,6 @@ proof fn takes_a_step(rival: Rival, stage: Stage, next: Leaver, waiting: Houses)
     passes(rival.win, Stage { waiting, first: stage.first, last: next })
   }
 
-  prove holds(stage.waiting, next.home)
-
   if rival.win.vans.find_where(van => van.to == next.home) is some(at) {
     sum_differs_at(
       rival.win.vans,
@@ -149,12 +128,6 @@ proof fn takes_a_step(rival: Rival, stage: Stage, next: Leaver, waiting: Houses)
       van => if holds(waiting, van.to) { worth_at(rival, van.to) } else { 0 },
     )
   }
-}
-
-proof fn none_are_waiting(rival: Rival) {
-  claim worth_in(rival, 0) == 0 and not holds(0, 0)
-
-  prove every house: Int { not holds(0, house) }
 }
 
 // A grand loop leaves no houses to make loops of their own.
@@ -257,10 +230,6 @@ proof fn wins_van_is_open(
   require next.home == onward.from, next.position == onward.leaver
 
   claim is_open(van, plan, leaver, next) and word_made(van, plan, next) == word_by_now(win, van.to)
-
-  prove has_moved_well(win, van.to)
-  prove not would_displace(van, plan)
-  prove word_made(van, plan, next) == word_by_now(win, van.to)
 }
 
 proof fn house_is_offered(
@@ -289,8 +258,6 @@ proof fn house_is_offered(
   wins_van_is_open(plan, rival.win, van, onward, leaver, next)
   prove has_best_move(search.moves[house][leaver.position], plan, leaver, next, worth)
   prove drives(rival.win, leaver, next) and leaves(rival.win, leaver)
-  prove worth_at(rival, next.home) == appraise(worth, van, word_made(van, plan, next))
-  prove has_match(search.moves[house][leaver.position], rival, leaver)
 }
 
 proof fn is_a_rival(

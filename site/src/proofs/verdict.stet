@@ -5,14 +5,10 @@ proof fn scores_only_its_loop(win: Plan) {
   require wins(win)
 
   claim true_score(win, 1, no_worth) == Int(is_one_loop(win))
-
-  words_keep_their_sizes(win)
 }
 
 proof fn shared_vans_count_alike(a: Plan, b: Plan) {
   claim a.vans.count(van => b.vans.has(van)) <= b.vans.count(van => a.vans.has(van))
-
-  prove a.vans.all_distinct(van => van)
 
   pigeonhole(
     a.vans.filter(van => b.vans.has(van)),
@@ -38,27 +34,11 @@ proof fn scores_by_vans_spared(win: Plan, plan: Plan, worth: fn(Van, [Letter]) -
   spec spared = spared_by(win, plan)
   claim spared * worth_of_a_van <= true_score(win, 0, worth) < (spared + 1) * worth_of_a_van
 
-  words_keep_their_sizes(win)
   shared_vans_count_alike(win, plan)
-  shared_vans_count_alike(plan, win)
+
+  // With at most 16 vans, their order of booking can't add up to the worth of one more.
   pigeonhole_in_range(win.vans, van => van.from, 0, 16)
-  prove spared == win.vans.count(van => plan.vans.has(van))
   prove every van in win.vans {
     is_worth_of_sparing(appraise(worth, van, word_by_now(win, van.to)), van, plan)
   }
-
-  spec least = win.vans.sum(van => worth_of_a_van * Int(plan.vans.has(van)))
-  prove least == spared * worth_of_a_van
-  prove win.vans.sum(van => worth_of_a_van * Int(plan.vans.has(van)) + worth_of_being_first)
-    == least + win.vans.size * worth_of_being_first
-  sum_le(
-    win.vans,
-    van => worth_of_a_van * Int(plan.vans.has(van)),
-    van => Int(appraise(worth, van, word_by_now(win, van.to))),
-  )
-  sum_le(
-    win.vans,
-    van => Int(appraise(worth, van, word_by_now(win, van.to))),
-    van => worth_of_a_van * Int(plan.vans.has(van)) + worth_of_being_first,
-  )
 }
