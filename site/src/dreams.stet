@@ -1,6 +1,6 @@
 // The dreams that show over a town's roofs, which are some of the words of one winning plan.
 import ./dictionary { Word, is_word }
-import ./nightfall { evening_word, wins }
+import ./nightfall { evening_word, has_moved_well, wins }
 import ./plan { Plan, Van }
 import ./search { best_win }
 import ./town { Town }
@@ -43,11 +43,14 @@ pub proof fn dreams_read_back(dreams: Dreams, town: Town, house: Size) {
 }
 
 pub fn Dreams.over(self, house: Size) -> Word? {
+  claim (result is not none) == (@houses.has(house) and house < @win.words.size)
+
   // A dream is never a word that would leave the house dark.
   claim if result is some(word) {
     evening_word(@win, house) == word and is_word(word) and word != @win.words[house]
   }
 
+  prove if house < @win.words.size { has_moved_well(@win, house) }
   if @houses.has(house) { evening_word(@win, house) } else { none }
 }
 

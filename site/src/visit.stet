@@ -112,6 +112,9 @@ pub fn Visit.ask_for_hint(edit self, showing: Dreams) -> Dreams? {
   claim identical(self, Visit { ..old self, answer: @answer })
   claim if result is some(dreams) { is_win_for(dreams.win, @plan) }
   claim if @hour == :morning { (@answer is some(:verdict(_))) == not can_win(@plan) }
+  claim if @answer is some(:new_dream(house, word, _)) {
+    result is some(dreams) and dreams.over(house) == word
+  }
 
   if @hour != :morning { return none }
   hint = hint_for(@town, @plan, showing) else {
