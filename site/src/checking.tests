@@ -106,7 +106,7 @@ test "Rules explains Check, and lists its key" {
   tab = open_tab("/")
   tab.click("Rules")
   tab.click(css("summary"))
-  expect tab.has_text(role(:dialog), "Check tells you whether your plan can still win.")
+  expect tab.has_text(role(:dialog), "Check tells you whether your plan can still win,")
   expect tab.has_text(css("dialog dl"), "Check")
 }
 

@@ -33,7 +33,8 @@ pub view Help(on.close) {
     </p>
     <p>
       <strong>"Check"</strong>
-      " tells you whether your plan can still win. It costs nothing, and gives no word away. "
+      " tells you whether your plan can still win, and marks the vans to cancel if it can’t. "
+      "It costs nothing, and gives no word away. "
       <strong>"Hint"</strong>
       " shows a word from a win that keeps all your vans."
     </p>
