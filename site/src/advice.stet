@@ -1,6 +1,6 @@
 // The sentences that tell the player what to do next, and how the day went.
 import ./convoys { is_grand_loop }
-import ./dictionary { spelled }
+import ./dictionary { spelled, spelled_unless_crude }
 import ./nightfall { Outlook, lights_up, outlook }
 import ./plan { Plan }
 import ./rooms { word_so_far }
@@ -41,7 +41,8 @@ pub fn in_words(answer: Answer, plan: Plan) -> Text {
       "This plan can't win. Cancel the {Char(plan.cargo(van))} from {plan.name_of(van.from)}."
     :verdict(:cannot_win(marked)) => "This plan can't win. Cancel the {marked.size} marked vans."
     :new_dream(house, word, ousts_others) => {
-      sentence = "In one plan that works, {plan.name_of(house)} becomes {spelled(word)}."
+      told = spelled_unless_crude(word) else "a secret word"
+      sentence = "In one plan that works, {plan.name_of(house)} becomes {told}."
       if ousts_others { "{sentence} Some earlier dreams no longer fit." } else { sentence }
     }
     :no_dream_left => "Every house has its dream."

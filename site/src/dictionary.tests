@@ -50,3 +50,17 @@ test "an everyday word that has room for an S can take one, unless it's known no
 
   expect refused.map(word => spelled(word)) == []
 }
+
+test "the words that aren't fit for a classroom are crude, but only as whole words" {
+  unfit = "ASS COCK DAMN DAMNS FART FARTS HUSSY PIMP PIMPS PRICK RANDY SEX SEXY SHAG SHAGS SLAG "
+    + "SLAGS SMUT TIT TITS WENCH"
+  for word in words_in(unfit) { expect is_crude(word) and spelled_unless_crude(word) is none }
+
+  innocent = each("PASS", "TITLE", "ASSET", "COCKY", "DAM", "TILT")
+  expect spelled_unless_crude(innocent) == innocent
+}
+
+// A hint names a house by its morning word, which is an everyday one.
+test "each crude word is built in, and no town is built from one" {
+  for word in crude_words { expect is_word(word) and not everyday_words.has(word) }
+}

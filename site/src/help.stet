@@ -36,7 +36,8 @@ pub view Help(on.close) {
       " tells you whether your plan can still win, and marks the vans to cancel if it can’t. "
       "It costs nothing, and gives no word away. "
       <strong>"Hint"</strong>
-      " shows a word from a win that keeps all your vans."
+      " shows a word from a win that keeps all your vans. "
+      "A few words stay secret, and show as a question mark."
     </p>
     <details class="wide-only">
       <summary>"Playing by keyboard"</summary>

@@ -1,8 +1,8 @@
 // Hints that build on the player's plan, as the player meets them.
 import test_tabs { BrowserTab, css, open_blank_tab, open_tab, wait }
 import ./playing {
-  advice, check, marks, plan_a_win, ring_and_wait, send, send_s_to_tilt, send_t_to_sold,
-  turn_pal_into_all,
+  advice, check, marks, plan_a_win, ring_and_wait, send, send_s_to_tilt, send_t_to_sold, signs,
+  turn_pal_into_all, windows,
 }
 
 with test_tabs
@@ -125,4 +125,66 @@ test "dreams that couldn't be saved are joined only to those of another tab's th
   expect dreams(tab) == ["LAD>AND", "PAL>ALL"]
   tab.press("h")
   expect dreams(other) == ["LAD>AND", "PAL>ALL", "SIN>SIP"] and dreams(tab) == dreams(other)
+}
+
+fn dreams_read_aloud(tab: BrowserTab) -> List<Text> {
+  tab.texts(css(".morning-word")).filter_map(name => {
+    dream = css(".house[aria-label='{name}'] .dream")
+    if tab.count(dream) == 0 { none } else { tab.attribute(dream, "aria-label") }
+  })
+}
+
+test "a player who spells a crude word gets the tick, the light and the award" {
+  set_time_limit(120s)
+  tab = open_tab("/?town=hamlet-13")
+  send(tab, "N, letter 1 of NOR", "GUT into GUTN")
+  send(tab, "T, letter 3 of GUT", "TIE into TIET")
+  send(tab, "E, letter 3 of TIE", "NOR into ORE")
+  expect windows(tab) == ["TIT", "ORE", "GUN"]
+  expect signs(tab) == ["✓ new word", "✓ new word", "✓ new word"]
+  expect check(tab) == "This plan wins. Ring the bell!"
+
+  // Hint doesn't repeat it.
+  for _ in 0..3 { tab.click("Hint") }
+  expect dreams(tab) == ["TIE>?", "NOR>ORE", "GUT>GUN"]
+
+  ring_and_wait(tab)
+  expect tab.count(css(".lit")) == 3 and windows(tab) == ["TIT", "ORE", "GUN"]
+  tab.click("Towns")
+  expect tab.is_visible("13, Verse End, grand loop")
+}
+
+test "if the plan can win only with a crude word, that word stays secret in every tab" {
+  set_time_limit(120s)
+  (tab, other) = (open_tab("/?town=hamlet-13"), open_tab("/?town=hamlet-13"))
+  send(tab, "T, letter 3 of GUT", "TIE into TIET")
+  expect check(tab) == "This plan can still win, and as a grand loop."
+  expect hint(tab) == "In one plan that works, TIE becomes a secret word."
+  expect hint(tab) == "In one plan that works, NOR becomes ORE."
+  expect hint(tab) == "In one plan that works, GUT becomes GNU."
+  expect hint(tab) == "Every house has its dream."
+
+  tab.reload()
+  for it in [tab, other] {
+    expect dreams(it) == ["TIE>?", "NOR>ORE", "GUT>GNU"]
+    expect dreams_read_aloud(it) == ["Dreams of a secret word", "Dreams of ORE", "Dreams of GNU"]
+  }
+}
+
+// Hint once gave DEAR, EYE and TITS in village-16, and saved them like this.
+fn open_with_crude_dream() -> BrowserTab {
+  entry = `{"vans":[{"from":0,"leaver":0,"to":1,"gap":0}],"dreamers":[1,0,2],"dream_vans":[`
+    + `{"from":0,"leaver":0,"to":1,"gap":0},{"from":1,"leaver":3,"to":3,"gap":3},`
+    + `{"from":3,"leaver":1,"to":0,"gap":0},{"from":2,"leaver":2,"to":4,"gap":2},`
+    + `{"from":4,"leaver":0,"to":2,"gap":4}],"award":"nothing"}`
+  tab = open_blank_tab()
+  tab.store(:local, "journal", `{"entries":{"village-16":` + entry + `}}`)
+  tab.visit("/?town=village-16")
+  tab
+}
+
+test "a crude dream in an older save is secret, and the others show as they did" {
+  tab = open_with_crude_dream()
+  expect dreams(tab) == ["DYE>EYE", "EARL>DEAR", "TINT>?"]
+  expect dreams_read_aloud(tab) == ["Dreams of EYE", "Dreams of DEAR", "Dreams of a secret word"]
 }

@@ -1,4 +1,5 @@
 // The sign on a house's door, which says how its move is going, and the dream over its roof.
+import ./dictionary { Letter, spelled_unless_crude }
 import ./nightfall { Outlook }
 
 table sign_text(outlook: Outlook) -> Str? {
@@ -20,11 +21,18 @@ pub view Sign(outlook: Outlook) {
   </g>
 }
 
-pub view Dream(word: Str) {
-  <g class="dream" role="img" aria-label="Dreams of {word}" transform="translate(-76 10)">
+pub view Dream(word: [Letter]) {
+  text = spelled_unless_crude(word)
+
+  <g
+    class="dream"
+    role="img"
+    aria-label="Dreams of {text else "a secret word"}"
+    transform="translate(-76 10)"
+  >
     <ellipse rx="44" ry="17"/>
     <circle cx="8" cy="24" r="5"/>
     <circle cx="16" cy="34" r="3"/>
-    <text y="6">{word}</text>
+    <text y="6">{text else "?"}</text>
   </g>
 }

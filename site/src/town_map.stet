@@ -2,7 +2,6 @@
 import ./building { Building, Shingles }
 import ./carrying
 import ./day
-import ./dictionary { spelled }
 import ./game
 import ./hand
 import ./keys
@@ -71,7 +70,7 @@ view Household(plan: Plan, house: Size) {
     <Windows plan={plan} house={house}/>
     if day.hour == :morning or @is_dark { <Sign outlook={outlook(plan, house)}/> }
     if day.hour == :morning and game.dreams.over(house) is some(word) {
-      <Dream word={spelled(word)}/>
+      <Dream word={word}/>
     }
   </AtHouse>
 }
