@@ -1,8 +1,8 @@
 // Hints that build on the player's plan, as the player meets them.
 import test_tabs { BrowserTab, css, open_blank_tab, open_tab, wait }
 import ./playing {
-  advice, check, marks, plan_a_win, ring_and_wait, send, send_s_to_tilt, send_t_to_sold, signs,
-  turn_pal_into_all, windows,
+  advice, check, marks, plan_a_win, ring_and_wait, send, send_s_to_tilt, send_t_to_sold,
+  send_to_gap, signs, turn_pal_into_all, windows,
 }
 
 with test_tabs
@@ -127,6 +127,60 @@ test "dreams that couldn't be saved are joined only to those of another tab's th
   expect dreams(other) == ["LAD>AND", "PAL>ALL", "SIN>SIP"] and dreams(tab) == dreams(other)
 }
 
+// Gives the house and the word that each of the next hints names.
+fn next_hints(tab: BrowserTab, count: Int) -> Text {
+  var said = List<Text>()
+  for _ in 0..count {
+    sentence = hint(tab).replace("In one plan that works, ", "")
+    said.push(sentence.replace(" becomes ", ">").replace(".", ""))
+  }
+
+  said.join(" ")
+}
+
+test "hints take rarer words in place of a crude one" {
+  set_time_limit(120s)
+  tab = open_tab("/?town=village-16")
+  send(tab, "D, letter 1 of DYE", "EARL into DEARL")
+  expect next_hints(tab, 5) == "EARL>DEAR DYE>YEN TINT>TILT KEEP>KEPI SUIT>SUET"
+  expect dreams(tab) == ["DYE>YEN", "EARL>DEAR", "TINT>TILT", "KEEP>KEPI", "SUIT>SUET"]
+}
+
+test "every house gets a dream from a win with no crude word" {
+  set_time_limit(120s)
+  tab = open_tab("/?town=village-8")
+  send(tab, "T, letter 4 of SILT", "SAP into SATP")
+  expect next_hints(tab, 5) == "SAP>SAT DAMP>CAMP SILT>SILO COLA>CLAP CHIN>HIND"
+  expect hint(tab) == "Every house has its dream."
+}
+
+test "dreams are taken down if keeping them would lead to a crude word" {
+  set_time_limit(120s)
+  tab = open_tab("/?town=village-31")
+  expect next_hints(tab, 4) == "ARE>ARM SANG>SAGE DUKE>DUCK SCAN>SANE"
+  send(tab, "E, letter 4 of DUKE", "ARE into EARE")
+  expect hint(tab) == "In one plan that works, ARE becomes EAR. Some earlier dreams no longer fit."
+  expect dreams(tab) == ["ARE>EAR", "SANG>SAGE"]
+  tab.reload()
+  expect dreams(tab) == ["ARE>EAR", "SANG>SAGE"]
+  expect next_hints(tab, 3) == "DUKE>DUSK SCAN>CLAN MAIL>MAIN"
+}
+
+test "every earlier dream may have to go, to keep a crude word out" {
+  set_time_limit(120s)
+  tab = open_tab("/?town=village-60")
+  expect next_hints(tab, 2) == "CHAT>CART PAT>SPA"
+  send_to_gap(tab, "T, letter 1 of TOIL", "SWAT", 4)
+  expect hint(tab)
+    == "In one plan that works, SWAT becomes WATT. Some earlier dreams no longer fit."
+  expect dreams(tab) == ["SWAT>WATT"]
+  expect next_hints(tab, 4) == "CHAT>CAST PAT>HAT CORK>PORK TOIL>COIL"
+}
+
+test "a town that can be won with a crude word has the hints that it always had" {
+  expect next_hints(open_tab("/?town=hamlet-13"), 3) == "TIE>TIN NOR>OUR GUT>GET"
+}
+
 fn dreams_read_aloud(tab: BrowserTab) -> List<Text> {
   tab.texts(css(".morning-word")).filter_map(name => {
     dream = css(".house[aria-label='{name}'] .dream")
@@ -183,8 +237,10 @@ fn open_with_crude_dream() -> BrowserTab {
   tab
 }
 
-test "a crude dream in an older save is secret, and the others show as they did" {
+test "a crude dream in an older save is secret, until the next hint takes it down" {
   tab = open_with_crude_dream()
   expect dreams(tab) == ["DYE>EYE", "EARL>DEAR", "TINT>?"]
   expect dreams_read_aloud(tab) == ["Dreams of EYE", "Dreams of DEAR", "Dreams of a secret word"]
+  expect hint(tab) == "In one plan that works, DYE becomes YEN. Some earlier dreams no longer fit."
+  expect dreams(tab) == ["DYE>YEN", "EARL>DEAR"]
 }

@@ -1,5 +1,5 @@
 // A hint gives one more house its dream, from a win that keeps all the player's vans.
-import ./dictionary { Letter, everyday_words }
+import ./dictionary { Letter, everyday_words, is_crude }
 import ./dreams { Dreams }
 import ./nightfall { evening_word, has_moved_well, outlook }
 import ./plan { Plan }
@@ -23,10 +23,7 @@ pub fn hint_for(town: Town, plan: Plan, showing: Dreams) -> Hint? {
       }
   }
 
-  win = try best_win(plan, worth_of_a_grand_loop, (van, word) => {
-    worth_of_word(word, van.to, town, showing)
-  })
-
+  win = try win_to_hint_at(town, plan, showing)
   kept = showing.kept_by(win)
   house = next_dreamer(town, plan, kept) else return Hint { dreams: Dreams(win, kept), house: none }
   prove has_moved_well(win, house)
@@ -34,7 +31,30 @@ pub fn hint_for(town: Town, plan: Plan, showing: Dreams) -> Hint? {
   Hint { dreams: Dreams(win, kept + [house]), house }
 }
 
+// A win with no crude word comes first. If there's none, it makes no odds how many a win has.
+fn win_to_hint_at(town: Town, plan: Plan, showing: Dreams) -> Plan? {
+  favorite = try favorite_win(town, plan, showing)
+  if is_clean(favorite) { return favorite }
+  cleanest = try cleanest_win(town, plan, showing)
+  if is_clean(cleanest) { cleanest } else { favorite }
+}
+
+fn is_clean(win: Plan) -> Bool {
+  not win.houses().any(house => evening_word(win, house) is some(word) and is_crude(word))
+}
+
+fn favorite_win(town: Town, plan: Plan, showing: Dreams) -> Plan? {
+  best_win(plan, worth_of_a_grand_loop, (van, word) => worth_of_word(word, van.to, town, showing))
+}
+
+fn cleanest_win(town: Town, plan: Plan, showing: Dreams) -> Plan? {
+  best_win(plan, worth_of_a_grand_loop, (van, word) => {
+    Size(not is_crude(word)) * worth_of_a_clean_word + worth_of_word(word, van.to, town, showing)
+  })
+}
+
 // Each of these outweighs all that a town can score from those below it.
+const worth_of_a_clean_word = 100_000_000
 const worth_of_a_dream_kept = 1_000_000
 const worth_of_an_everyday_word = 10_000
 const worth_of_a_grand_loop = 100

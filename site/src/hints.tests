@@ -2,7 +2,7 @@ import random
 import ./convoys { is_grand_loop }
 import ./every_win { draw_plan, every_win, keeping, small_places }
 import ./helpers { plan_of, van }
-import ./places { Scale, first_place }
+import ./places { Place, Scale, first_place }
 
 test "a house that has strayed from the town's own move gets a hint before one that has followed it" {
   // LAD becomes PAD in place of SAD, and PAL becomes ALL.
@@ -15,9 +15,10 @@ test "a house that has strayed from the town's own move gets a hint before one t
 }
 
 // This ranks a win as the ticket words it, and higher is better.
-fn rank(win: Plan, town: Town, showing: Dreams) -> (Int, Int, Bool, Int) {
+fn rank(win: Plan, town: Town, showing: Dreams) -> (Bool, Int, Int, Bool, Int) {
   words = win.houses().filter_map(house => evening_word(win, house))
   (
+    not words.any(word => is_crude(word)),
     win.houses().count(house => showing.over(house) == words[house]),
     -words.count(word => not everyday_words.has(word)),
     is_grand_loop(win),
@@ -25,9 +26,15 @@ fn rank(win: Plan, town: Town, showing: Dreams) -> (Int, Int, Bool, Int) {
   )
 }
 
+// These are all the hamlets and villages that can be won with a crude word.
+fn crude_places() -> List<Place> {
+  [13, 35, 59].map(number => Place { scale: :hamlet, number })
+    + [3, 7, 8, 16, 29, 31, 32, 60].map(number => Place { scale: :village, number })
+}
+
 test "a hint is from the best of all the wins that keep the plan, and keeps just its dreams" {
   set_time_limit(120s)
-  place = each(small_places())
+  place = each(Set.of(small_places() + crude_places()).keys())
   town = Town(place)
   all_wins = every_win(Plan(town.solution.words))
   var rng = random.new(place.seed())
@@ -47,6 +54,22 @@ test "a hint is from the best of all the wins that keep the plan, and keeps just
     kept = showing.houses.filter(house => showing.over(house) == evening_word(win, house))
     expect hint.house == next_dreamer(town, plan, kept)
     expect hint.dreams.houses == if hint.house is some(house) { kept + [house] } else { kept }
+  }
+}
+
+test "dreams from a crude win give way to the best clean one, unless the vans leave none" {
+  set_time_limit(120s)
+  town = Town(each(crude_places()))
+  all_wins = every_win(Plan(town.solution.words))
+  crude_wins = all_wins.filter(win => not rank(win, town, Dreams(win, [])).0)
+  var rng = random.new(crude_wins.size)
+  for _ in 0..20 {
+    crude_win = crude_wins[rng.below(crude_wins.size)]
+    plan = crude_win.without(crude_win.vans.filter(_ => rng.below(4) > 0))
+    showing = Dreams(crude_win, plan.houses().filter(_ => rng.below(4) > 0))
+    hint = hint_for(town, plan, showing) else panic("no hint")
+    expect rank(hint.dreams.win, town, showing)
+      == keeping(all_wins, plan).map(win => rank(win, town, showing)).max()
   }
 }
 
