@@ -62,6 +62,17 @@ dialog h2 { font: 700 1.5rem var(--font-heading) }
   }
 }
 
+/* Upright, messages sit on top of the desk, whose height changes with its advice and its buttons.
+   A browser that has no anchors leaves room for the tallest desk. */
+@media (max-width: 900px) and (orientation: portrait) {
+  .desk { anchor-name: --desk }
+  .toasts { --toasts-inset: auto 0.75rem 12rem auto }
+
+  @supports (position-anchor: --desk) {
+    .toasts { position-anchor: --desk; --toasts-inset: auto 0.75rem calc(anchor(top) + 0.5rem) auto }
+  }
+}
+
 /* On a phone held sideways, the masthead and the desk each take one row. Messages go over the title. */
 @media (640px < width <= 900px) and (height <= 500px) {
   html:has(.map :focus) { scroll-padding-bottom: 6rem }

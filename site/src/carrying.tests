@@ -159,7 +159,7 @@ test "any drop on the desk leaves the plan alone, and the same drop in plain sig
   expect not is_holding(tab)
 }
 
-// A displaced van's message is in front of RISE, and the notice that nothing was saved is in front
+// A displaced van's message is in front of UPON, and the notice that nothing was saved is in front
 // of WEEDY.
 test "a drop on a message leaves the plan alone, and the same drop once it's gone doesn't" {
   set_time_limit(120s)

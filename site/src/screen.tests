@@ -2,7 +2,7 @@ import json
 import test_tabs { BrowserTab, css, open_blank_tab, open_tab, wait }
 import ./places { Place }
 import ./plan { Van }
-import ./playing { advice, ring, send_first_letters_round_city, windows }
+import ./playing { advice, ring, send, send_first_letters_round_city, send_to_gap, windows }
 import ./town { Town }
 
 with test_tabs
@@ -123,4 +123,55 @@ test "held sideways, Hint's longest sentence still leaves two rows of a city in 
   tab.click("Hint")
   expect advice(tab).ends_with("Some earlier dreams no longer fit.")
   expect_room_to_play(tab)
+}
+
+// Each message is whole in the window, and clear of the menu, the advice and the buttons.
+fn expect_messages_in_the_clear(tab: BrowserTab, count: Int, width: Int, height: Int) {
+  wait(500ms)
+  (messages, kept_clear) =
+    (tab.bounding_boxes(css(".toast")), tab.bounding_boxes(css("nav, .desk")))
+  expect messages.size == count and not tab.overflows_horizontally(css(".toast"))
+  for box in messages {
+    expect box.x >= 0.0 and box.x + box.width <= F64(width)
+    expect box.y >= 0.0 and box.y + box.height <= F64(height)
+    expect not kept_clear.any(other => other.overlaps(box))
+  }
+}
+
+fn scroll_page(tab: BrowserTab, by: F64) { tab.scroll_by(css(".advice"), 0.0, by) }
+
+test "on an upright phone, a displaced van's message covers neither the menu nor the controls" {
+  set_time_limit(120s)
+  (width, height) = each((320, 568), (390, 800))
+  tab = open_tab("/?town=hamlet-1")
+  tab.resize(width, height)
+  send(tab, "L, letter 1 of LAD", "SIN into LSIN")
+  send(tab, "P, letter 1 of PAL", "SIN into PSIN")
+  scroll_page(tab, -5000.0)
+  expect tab.is_visible("A house takes in only one letter, so L stays in LAD.")
+  expect_messages_in_the_clear(tab, 1, width, height)
+}
+
+test "upright, an unreadable save's message and three more clear the tallest desk, wherever the page is" {
+  set_time_limit(120s)
+  (width, height) = each((320, 568), (390, 800), (768, 1024))
+  tab = open_blank_tab()
+  tab.resize(width, height)
+  tab.store(:local, "journal", "spoiled")
+  tab.visit("/?town=city-1")
+  expect_messages_in_the_clear(tab, 1, width, height)
+
+  tab.press("h")
+  for house in ["RISE", "TRUST", "RISE", "TRUST"] {
+    // The messages may be in front of a letter or a gap, so this goes by the keyboard.
+    tab.press_in("{Char(house[0])}, letter 1 of {house}", "enter")
+    tab.press_in(css(".house[aria-label='ROGUE'] .gap:nth-last-child(1 of .gap)"), "enter")
+  }
+
+  tab.press("c")
+  expect tab.is_visible("Cancel marked") and tab.is_visible("Forget hints")
+  for distance in [-5000.0, 300.0, 5000.0] {
+    scroll_page(tab, distance)
+    expect_messages_in_the_clear(tab, 4, width, height)
+  }
 }
