@@ -1,6 +1,6 @@
 // The sentences that tell the player what to do next, and how the day went.
 import ./convoys { is_grand_loop }
-import ./dictionary { spelled, spelled_unless_crude }
+import ./dictionary { is_crude, spelled, spelled_unless_crude }
 import ./nightfall { Outlook, lights_up, outlook }
 import ./plan { Plan }
 import ./rooms { word_so_far }
@@ -33,6 +33,12 @@ pub fn next_step(plan: Plan) -> Text {
 }
 
 pub fn in_words(answer: Answer, plan: Plan) -> Text {
+  // Hint's sentence gives away nothing of a crude word.
+  claim if answer is :new_dream(house, word, _) and is_crude(word) {
+    secret = "In one plan that works, {plan.name_of(house)} becomes a secret word."
+    result == secret or result == "{secret} Some earlier dreams no longer fit."
+  }
+
   match answer {
     :verdict(:wins) => "This plan wins. Ring the bell!"
     :verdict(:can_win_grandly) => "This plan can still win, and as a grand loop."

@@ -1,13 +1,27 @@
 // A hint gives one more house its dream, from a win that keeps all the player's vans.
 import ./dictionary { Letter, everyday_words, is_crude }
 import ./dreams { Dreams }
-import ./nightfall { evening_word, has_moved_well, outlook }
-import ./plan { Plan }
-import ./search { best_win, can_win, is_win_for }
+import ./nightfall {
+  evening_word, has_moved_well, outlook, wins, word_by_now, words_keep_their_sizes,
+}
+import ./plan { Plan, Van }
+import ./search { appraise, best_win, can_win, is_win_for, true_score }
 import ./town { Town }
+
+part proofs/hints
 
 // The dreams that show after a hint. There's no `house` if each had its dream already.
 pub data Hint { dreams: Dreams, house: Size? }
+
+spec fn has_no_crude_word(win: Plan) -> Bool {
+  every house in 0..win.words.size {
+    if evening_word(win, house) is some(word) { not is_crude(word) }
+  }
+}
+
+spec fn can_win_cleanly(plan: Plan) -> Bool {
+  any win: Plan { is_win_for(win, plan) and has_no_crude_word(win) }
+}
 
 // This is none if the plan can't win.
 pub fn hint_for(town: Town, plan: Plan, showing: Dreams) -> Hint? {
@@ -21,6 +35,20 @@ pub fn hint_for(town: Town, plan: Plan, showing: Dreams) -> Hint? {
         some(house) => dreams.houses.has(house) and showing.over(house) != dreams.over(house)
         none => every house in 0..plan.words.size { dreams.houses.has(house) }
       }
+  }
+
+  // A hint never leads to a crude word that the player's own vans haven't made certain.
+  claim if can_win_cleanly(plan) { result is some(hint) and has_no_crude_word(hint.dreams.win) }
+  claim if can_win_cleanly(plan) and result is some(hint) {
+    every house: Size {
+      not (hint.dreams.over(house) is some(word) and is_crude(word))
+    }
+  }
+
+  // The list of crude words changes a hint only where that keeps one out.
+  claim if favorite_win(town, plan, showing) is some(favorite) and result is some(hint) {
+    hint.dreams.win == favorite
+      or (not has_no_crude_word(favorite) and has_no_crude_word(hint.dreams.win))
   }
 
   win = try win_to_hint_at(town, plan, showing)
@@ -40,6 +68,8 @@ fn win_to_hint_at(town: Town, plan: Plan, showing: Dreams) -> Plan? {
 }
 
 fn is_clean(win: Plan) -> Bool {
+  claim result == has_no_crude_word(win)
+
   not win.houses().any(house => evening_word(win, house) is some(word) and is_crude(word))
 }
 
@@ -48,9 +78,26 @@ fn favorite_win(town: Town, plan: Plan, showing: Dreams) -> Plan? {
 }
 
 fn cleanest_win(town: Town, plan: Plan, showing: Dreams) -> Plan? {
-  best_win(plan, worth_of_a_grand_loop, (van, word) => {
+  win_with_fewest_crude(plan, (van, word) => {
     Size(not is_crude(word)) * worth_of_a_clean_word + worth_of_word(word, van.to, town, showing)
   })
+}
+
+fn win_with_fewest_crude(plan: Plan, worth: fn(Van, [Letter]) -> Size) -> Plan? {
+  proved require puts_clean_first(worth)
+  require plan.words.size <= 16
+
+  claim if result is some(win) { is_win_for(win, plan) }
+  claim every other: Plan {
+    if is_win_for(other, plan) {
+      result is some(win) and (has_no_crude_word(win) or not has_no_crude_word(other))
+    }
+  } by {
+    only_clean_wins_score_in_full(other, worth)
+    if result is some(win) { only_clean_wins_score_in_full(win, worth) }
+  }
+
+  best_win(plan, worth_of_a_grand_loop, worth)
 }
 
 // Each of these outweighs all that a town can score from those below it.
