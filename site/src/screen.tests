@@ -29,36 +29,45 @@ test "a city fits the window's width, and the bell stays in sight" {
   }
 }
 
-fn open_sideways(code: Str) -> BrowserTab {
+fn open_sideways(code: Str, width: Int, height: Int) -> BrowserTab {
   tab = open_blank_tab()
   tab.add_touch_screen()
-  tab.resize(844, 390)
+  tab.resize(width, height)
   tab.visit("/?town={code}")
   tab
 }
 
-// Whether every match is inside that window, and clear of everything that matches `covers`.
-fn is_in_sight(tab: BrowserTab, selector: Str, covers: Str) -> Bool {
+// Whether every match is inside the window, and clear of everything that matches `covers`.
+fn is_in_sight(tab: BrowserTab, selector: Str, covers: Str, width: Int, height: Int) -> Bool {
   in_front = tab.bounding_boxes(css(covers))
   tab.bounding_boxes(css(selector)).all(box => {
-    is_inside =
-      box.x >= 0.0 and box.x + box.width <= 844.0 and box.y >= 0.0 and box.y + box.height <= 390.0
+    is_inside = box.x >= 0.0
+      and box.x + box.width <= F64(width)
+      and box.y >= 0.0
+      and box.y + box.height <= F64(height)
     is_inside and not in_front.any(cover => cover.overlaps(box))
   })
 }
 
 test "on a phone held sideways, the letters of TRUST and of CLAY both show" {
-  tab = open_sideways("city-1")
-  expect is_in_sight(tab, ".house:is(.tint-0, .tint-4) .room", ".masthead, .desk")
+  tab = open_sideways("city-1", 844, 390)
+  expect is_in_sight(tab, ".house:is(.tint-0, .tint-4) .room", ".masthead, .desk", 844, 390)
   expect tab.bounding_box("T, letter 1 of TRUST").height > 32.0
 }
 
-fn expect_room_to_play(tab: BrowserTab) {
+fn expect_room_to_play(tab: BrowserTab, width: Int, height: Int) {
   two_rows = ".house:is(.tint-0, .tint-1, .tint-2, .tint-3, .tint-4, .tint-5, .tint-6) .room"
-  expect is_in_sight(tab, two_rows, ".masthead, .desk, .toast")
-  expect is_in_sight(tab, ".advice, .desk :is(button, a)", ".masthead, .toast")
-  expect is_in_sight(tab, "nav button", ".desk, .toast")
+  expect is_in_sight(tab, two_rows, ".masthead, .desk, .toast", width, height)
+  expect is_in_sight(tab, ".advice, .desk :is(button, a)", ".masthead, .toast", width, height)
+  expect is_in_sight(tab, "nav button", ".desk, .toast", width, height)
   expect not tab.overflows_horizontally(css("html, .advice, .desk :is(button, a)"))
+}
+
+test "small and large phones held sideways show two rows of a city, and every button" {
+  set_time_limit(120s)
+  (width, height) =
+    each((568, 320), (640, 360), (667, 375), (844, 390), (915, 412), (932, 430), (956, 440))
+  expect_room_to_play(open_sideways("city-1", width, height), width, height)
 }
 
 test "held sideways, two rows of a city, the advice and every button stay in sight all day" {
@@ -68,17 +77,17 @@ test "held sideways, two rows of a city, the advice and every button stay in sig
   // With every letter at the front of its new word, the night's report is a long one.
   solution = Town(city).solution.vans
   vans = each(solution, solution.map(van => Van { ..van, gap: 0 }))
-  tab = open_sideways("city-1")
+  tab = open_sideways("city-1", 844, 390)
   tab.store(:local, "journal", `{"entries":{"city-1":{"vans":` + json.encode(vans) + `}}}`)
-  expect_room_to_play(tab)
+  expect_room_to_play(tab, 844, 390)
   tab.click("Hint")
   wait(500ms)
-  expect_room_to_play(tab)
+  expect_room_to_play(tab, 844, 390)
   ring(tab)
-  expect_room_to_play(tab)
+  expect_room_to_play(tab, 844, 390)
   wait(5s)
   expect tab.is_visible("Back to morning")
-  expect_room_to_play(tab)
+  expect_room_to_play(tab, 844, 390)
 }
 
 const planning_buttons: List<Text> = [
@@ -107,7 +116,7 @@ test "with marks and a hint, a phone shows the whole answer and has room for eve
   }
 
   expect planning_buttons.all(name => tab.is_enabled(name))
-  if width == 844 { expect_room_to_play(tab) }
+  if width == 844 { expect_room_to_play(tab, 844, 390) }
 
   // A second press on the same spot mustn't forget the hints, since Undo can't bring them back.
   pressed = tab.bounding_box("Cancel marked")
@@ -117,12 +126,12 @@ test "with marks and a hint, a phone shows the whole answer and has room for eve
 
 test "held sideways, Hint's longest sentence still leaves two rows of a city in sight" {
   set_time_limit(120s)
-  tab = open_sideways("city-1")
+  tab = open_sideways("city-1", 844, 390)
   entry = `{"vans":[{"from":3,"leaver":0,"to":4,"gap":0}],"dreamers":[0,1,2,3,4,5,6,7,8,9,10]}`
   tab.store(:local, "journal", `{"entries":{"city-1":` + entry + `}}`)
   tab.click("Hint")
   expect advice(tab).ends_with("Some earlier dreams no longer fit.")
-  expect_room_to_play(tab)
+  expect_room_to_play(tab, 844, 390)
 }
 
 // Each message is whole in the window, and clear of the menu, the advice and the buttons.
@@ -140,9 +149,9 @@ fn expect_messages_in_the_clear(tab: BrowserTab, count: Int, width: Int, height:
 
 fn scroll_page(tab: BrowserTab, by: F64) { tab.scroll_by(css(".advice"), 0.0, by) }
 
-test "on an upright phone, a displaced van's message covers neither the menu nor the controls" {
+test "upright or sideways, a displaced van's message covers neither the menu nor the controls" {
   set_time_limit(120s)
-  (width, height) = each((320, 568), (390, 800))
+  (width, height) = each((320, 568), (390, 800), (568, 320), (640, 360), (932, 430))
   tab = open_tab("/?town=hamlet-1")
   tab.resize(width, height)
   send(tab, "L, letter 1 of LAD", "SIN into LSIN")
