@@ -1,5 +1,6 @@
 import json
 import test_tabs { BrowserTab, css, open_blank_tab, open_tab, wait }
+import ./helpers { van }
 import ./places { Place }
 import ./plan { Van }
 import ./playing { advice, ring, send, send_first_letters_round_city, send_to_gap, windows }
@@ -58,6 +59,11 @@ test "on a phone held sideways, the letters of TRUST and of CLAY both show" {
 fn expect_room_to_play(tab: BrowserTab, width: Int, height: Int) {
   two_rows = ".house:is(.tint-0, .tint-1, .tint-2, .tint-3, .tint-4, .tint-5, .tint-6) .room"
   expect is_in_sight(tab, two_rows, ".masthead, .desk, .toast", width, height)
+  expect tab.bounding_boxes(css(two_rows)).all(box => box.height >= 20.0)
+  expect_controls_in_sight(tab, width, height)
+}
+
+fn expect_controls_in_sight(tab: BrowserTab, width: Int, height: Int) {
   expect is_in_sight(tab, ".advice, .desk :is(button, a)", ".masthead, .toast", width, height)
   expect is_in_sight(tab, "nav button", ".desk, .toast", width, height)
   expect not tab.overflows_horizontally(css("html, .advice, .desk :is(button, a)"))
@@ -161,15 +167,8 @@ test "upright or sideways, a displaced van's message covers neither the menu nor
   expect_messages_in_the_clear(tab, 1, width, height)
 }
 
-test "upright, an unreadable save's message and three more clear the tallest desk, wherever the page is" {
-  set_time_limit(120s)
-  (width, height) = each((320, 568), (390, 800), (768, 1024))
-  tab = open_blank_tab()
-  tab.resize(width, height)
-  tab.store(:local, "journal", "spoiled")
-  tab.visit("/?town=city-1")
-  expect_messages_in_the_clear(tab, 1, width, height)
-
+// In city-1, this displaces three vans, and then makes the desk as tall as it gets.
+fn pile_up_messages(tab: BrowserTab) {
   tab.press("h")
   for house in ["RISE", "TRUST", "RISE", "TRUST"] {
     // The messages may be in front of a letter or a gap, so this goes by the keyboard.
@@ -179,8 +178,86 @@ test "upright, an unreadable save's message and three more clear the tallest des
 
   tab.press("c")
   expect tab.is_visible("Cancel marked") and tab.is_visible("Forget hints")
+}
+
+test "upright, an unreadable save's message and three more clear the tallest desk, wherever the page is" {
+  set_time_limit(120s)
+  (width, height) = each((320, 568), (390, 800), (768, 1024))
+  tab = open_blank_tab()
+  tab.resize(width, height)
+  tab.store(:local, "journal", "spoiled")
+  tab.visit("/?town=city-1")
+  expect_messages_in_the_clear(tab, 1, width, height)
+  pile_up_messages(tab)
   for distance in [-5000.0, 300.0, 5000.0] {
     scroll_page(tab, distance)
     expect_messages_in_the_clear(tab, 4, width, height)
+  }
+}
+
+// These are the moments that need the most room for the heading, the advice or the buttons.
+type Scene = morning | longest_hint | marks | messages | dark_night | won_city | won_borough
+
+fn open_scene(scene: Scene, has_touch_screen: Bool) -> BrowserTab {
+  place = if scene == :won_borough {
+    Place { scale: :borough, number: 42 }
+  } else {
+    Place { scale: :city, number: 1 }
+  }
+
+  solution = Town(place).solution.vans
+  vans = match scene {
+    :morning | :messages => List<Van>()
+    :longest_hint => [van(3, 0, 4, 0)]
+    :marks | :dark_night => List.filled_by(11, house => van(house, 0, (house + 1) % 11, 0))
+    :won_city | :won_borough => solution
+  }
+
+  dreamers = if scene is :longest_hint | :marks { "[0,1,2,3,4,5,6,7,8,9,10]" } else { "[]" }
+  entry = `{"vans":` + json.encode(vans) + `,"dreamers":` + dreamers + `}`
+  journal = `{"entries":{"` + place.code() + `":` + entry + `}}`
+  tab = open_blank_tab()
+  if has_touch_screen { tab.add_touch_screen() }
+  tab.set_reduced_motion(true)
+  tab.store(:local, "journal", if scene == :messages { "spoiled" } else { journal })
+
+  // Unmute is wider than Mute.
+  tab.store(:local, "sound", "false")
+  tab.visit("/?town={place.code()}")
+  match scene {
+    :morning => {}
+    :longest_hint | :marks => tab.click("Hint")
+    :messages => pile_up_messages(tab)
+    :dark_night | :won_city | :won_borough => tab.click("Ring the bell")
+  }
+
+  tab
+}
+
+fn is_one_row(tab: BrowserTab, selector: Str) -> Bool {
+  boxes = tab.bounding_boxes(css(selector))
+  boxes.all(box => boxes.all(other => box.y < other.y + other.height))
+}
+
+// The range is tried at its ends, on both sides of each width where the layout changes, and
+// between.
+test "every window from 568x320 to 960x500 is laid out for a phone held sideways" {
+  set_time_limit(120s)
+  scene = each(Scene.all)
+  tab = open_scene(scene, each(true, false))
+  for width in [568, 640, 641, 720, 800, 801, 900, 901, 960] {
+    for height in [320, 380, 500] {
+      tab.resize(width, height)
+      scroll_page(tab, -5000.0)
+      is_crowded = width <= 800 and tab.count(css(".forget, .cancel-marked")) > 0
+      expect is_one_row(tab, "h1, hgroup > *, nav button")
+      expect is_one_row(tab, ".desk :is(button, a)")
+      expect is_one_row(tab, ".advice, .desk :is(button, a)") == not is_crowded
+      match scene {
+        :messages => expect_messages_in_the_clear(tab, 4, width, height)
+        :won_borough => expect_controls_in_sight(tab, width, height)
+        else => expect_room_to_play(tab, width, height)
+      }
+    }
   }
 }
