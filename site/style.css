@@ -45,12 +45,12 @@ dialog { background: var(--paper) }
 dialog h2 { font: 700 1.5rem var(--font-heading) }
 
 /* Messages keep off the map, at the foot of the ledger. */
-@media (width > 900px) {
+@media (width > 960px), (width > 900px) and (height > 500px) {
   .toasts { --toasts-inset: auto auto 19rem 0.75rem; width: 18.5rem }
 }
 
 /* In a small window the page scrolls, and the desk stays at the bottom. */
-@media (max-width: 900px) {
+@media (max-width: 900px), (width <= 960px) and (height <= 500px) {
   html:has(.map :focus) { scroll-padding-bottom: 11rem }
   .toasts { --toasts-inset: 0.75rem 0.75rem auto auto }
 
@@ -74,9 +74,12 @@ dialog h2 { font: 700 1.5rem var(--font-heading) }
 }
 
 /* On a phone held sideways, the masthead and the desk each take one row. Messages go over the title. */
-@media (640px < width <= 900px) and (height <= 500px) {
+@media (568px <= width <= 960px) and (height <= 500px) {
   html:has(.map :focus) { scroll-padding-bottom: 6rem }
-  .toasts { --toasts-inset: -0.4rem auto auto 0.25rem; width: calc(100vw - 17rem) }
+  .toasts { --toasts-inset: 0 auto auto 0.25rem; width: calc(100vw - 17rem) }
+
+  /* Four of them have to fit above the tallest desk. */
+  .toast { margin-top: 0.2rem; padding-block: 0.15rem; font-size: 0.8rem; line-height: 1.2 }
 }
 
 @media (prefers-reduced-motion: reduce) {

@@ -26,7 +26,7 @@ hgroup p { margin: 0; font-size: 0.8rem; color: #d3e8dc }
 nav { display: flex; margin: -0.5rem 0 }
 nav button { flex: auto; padding-inline: 0.4rem }
 
-@media (max-width: 900px) {
+@media (max-width: 900px), (width <= 960px) and (height <= 500px) {
   .masthead { grid-template-columns: minmax(0, 1fr) auto; gap: 0.1rem 0; padding-block: 0.5rem }
   h1 { font-size: clamp(0.85rem, 4.4vw, 1.4rem); align-self: end }
   h1 span { display: inline; font-size: 1em }
@@ -48,9 +48,16 @@ nav button { flex: auto; padding-inline: 0.4rem }
   nav button { flex-direction: column; gap: 0.1rem; font-size: 0.75rem }
 }
 
-@media (640px < width <= 900px) and (height <= 500px) {
+@media (568px <= width <= 960px) and (height <= 500px) {
   .masthead { display: flex; align-items: center; gap: 0.75rem; padding-block: 0 }
   h1 { align-self: auto; margin: 0; font-size: 1rem; white-space: nowrap }
   hgroup { flex: 1 }
   nav button { flex-direction: row; gap: 0.3rem }
+}
+
+/* The smallest need this to fit the longest name of a town in that row. */
+@media (568px <= width <= 640px) and (height <= 500px) {
+  .masthead { gap: 0.5rem }
+  h1 { font-size: 0.8rem }
+  nav :global(svg) { display: none }
 }

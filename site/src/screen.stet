@@ -2,7 +2,8 @@
 import ./game
 import ./streets { Streets }
 
-const narrow_screen = "(max-width: 640px)"
+// A phone that's held sideways keeps the wide layout, since it has no height for the narrow one.
+const narrow_screen = "(width < 568px), (width <= 640px) and (height > 500px)"
 
 var is_narrow = Window.matches_media(narrow_screen)
 

@@ -22,7 +22,20 @@ svg {
   .map { padding: 0 }
 }
 
-/* A phone held sideways has no room for so much sky. */
-@media (640px < width <= 900px) and (height <= 500px) {
-  .map > svg { margin-top: -4.5vw; height: auto }
+/* A phone held sideways has no room for so much sky. Two rows of a city's letters reach nearly a third
+   as far down as the map is wide, so it's narrowed until they fit between the masthead and the desk.
+   Below 33rem they'd be too small to read. */
+@media (568px <= width <= 960px) and (height <= 500px) {
+  .map > svg {
+    --masthead-and-desk: 8rem;
+    --widest: max(33rem, 3.1 * (100svh - var(--masthead-and-desk)));
+    max-width: var(--widest);
+    height: auto;
+    margin: calc(-0.045 * min(100vw, var(--widest) + 2rem)) auto 0;
+  }
+}
+
+/* In a smaller one, the advice may take a row of its own. */
+@media (568px <= width <= 800px) and (height <= 500px) {
+  .map > svg { --masthead-and-desk: 9.25rem }
 }
