@@ -244,3 +244,23 @@ test "a crude dream in an older save is secret, until the next hint takes it dow
   expect hint(tab) == "In one plan that works, DYE becomes YEN. Some earlier dreams no longer fit."
   expect dreams(tab) == ["DYE>YEN", "EARL>DEAR"]
 }
+
+test "PROOF dreams of ROOFS, and not of a slur" {
+  set_time_limit(120s)
+  tab = open_tab("/?town=city-21")
+  send_to_gap(tab, "S, letter 1 of SHAVE", "PROOF", 5)
+  expect hint(tab) == "In one plan that works, PROOF becomes ROOFS."
+  expect next_hints(tab, 1) == "FLAG>FANG"
+}
+
+test "DISK's dream stays secret, though the player may still spell it" {
+  set_time_limit(120s)
+  tab = open_tab("/?town=village-28")
+  send_to_gap(tab, "E, letter 2 of REAR", "DISK", 4)
+  expect check(tab) == "This plan can still win, and as a grand loop."
+  expect hint(tab) == "In one plan that works, DISK becomes a secret word."
+  expect dreams(tab) == ["DISK>?"] and next_hints(tab, 1) == "FOUR>FORD"
+  send_to_gap(tab, "S, letter 3 of DISK", "PEN", 3)
+  expect tab.texts(css(".house[aria-label='DISK'] .room")).join("") == "DIKE"
+  expect tab.texts(css(".house[aria-label='DISK'] .sign")) == ["✓ new word"]
+}
