@@ -1,3 +1,5 @@
+import ./helpers { unfit_words }
+
 test "everyday words, plurals and rare words are all accepted" {
   expect is_word(each("ACE", "COAT", "ZESTY", "CATS", "HOMES", "MOVED", "ADDED", "BOMB", "ORYX"))
 }
@@ -52,9 +54,7 @@ test "an everyday word that has room for an S can take one, unless it's known no
 }
 
 test "the words that aren't fit for a classroom are crude, but only as whole words" {
-  unfit = "ASS COCK DAMN DAMNS FART FARTS HUSSY PIMP PIMPS PRICK RANDY SEX SEXY SHAG SHAGS SLAG "
-    + "SLAGS SMUT TIT TITS WENCH"
-  for word in words_in(unfit) { expect is_crude(word) and spelled_unless_crude(word) is none }
+  for word in unfit_words { expect is_crude(word) and spelled_unless_crude(word) is none }
 
   innocent = each("PASS", "TITLE", "ASSET", "COCKY", "DAM", "TILT")
   expect spelled_unless_crude(innocent) == innocent

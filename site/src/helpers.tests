@@ -6,3 +6,11 @@ pub fn van(from: Size, leaver: Size, to: Size, gap: Size) -> Van { Van { from, l
 pub fn plan_of(words: Str, vans: [Van]) -> Plan {
   Plan(words.words().list().map(word => word.bytes.list())).with_vans(vans)
 }
+
+// These are the words that the owner has ruled out. They're written here again so that a word
+// that's missing from crude.txt fails a test.
+pub const unfit_words: List<Text> = """
+  ASS COCK DAMN DAMNS FART FARTS HUSSY PIMP PIMPS PRICK RANDY SEX SEXY SHAG SHAGS SLAG SLAGS SMUT
+  TIT TITS WENCH BONK BUSTY DIKE DIKED DIKES ERECT GROPE HAREM HUMP HUMPS LEWD LUBE LUBES LUST
+  LUSTY NUDER PANTY POOF POOFS SPANK THONG
+  """.words().list().map(word => "{word}")

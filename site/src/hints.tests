@@ -1,8 +1,12 @@
 import random
+import ./advice { in_words }
 import ./convoys { is_grand_loop }
+import ./dictionary { spelled }
 import ./every_win { draw_plan, every_win, keeping, small_places }
-import ./helpers { plan_of, van }
+import ./helpers { plan_of, unfit_words, van }
 import ./places { Place, Scale, first_place }
+import ./rooms { word_so_far }
+import ./visit { Visit }
 
 test "a house that has strayed from the town's own move gets a hint before one that has followed it" {
   // LAD becomes PAD in place of SAD, and PAL becomes ALL.
@@ -18,7 +22,7 @@ test "a house that has strayed from the town's own move gets a hint before one t
 fn rank(win: Plan, town: Town, showing: Dreams) -> (Bool, Int, Int, Bool, Int) {
   words = win.houses().filter_map(house => evening_word(win, house))
   (
-    not words.any(word => is_crude(word)),
+    not words.any(word => is_unfit(word)),
     win.houses().count(house => showing.over(house) == words[house]),
     -words.count(word => not everyday_words.has(word)),
     is_grand_loop(win),
@@ -26,10 +30,19 @@ fn rank(win: Plan, town: Town, showing: Dreams) -> (Bool, Int, Int, Bool, Int) {
   )
 }
 
+fn is_unfit(word: [Letter]) -> Bool { unfit_words.has(spelled(word)) }
+
+// Gives the win with the most unfit words, if the town can be won with any.
+fn most_unfit_win(town: Town) -> Plan? {
+  win = try best_win(Plan(town.solution.words), 0, (_, word) => Size(is_unfit(word)))
+  if win.houses().any(house => is_unfit(word_so_far(win, house))) { win } else { none }
+}
+
 // These are all the hamlets and villages that can be won with a crude word.
 fn crude_places() -> List<Place> {
-  [13, 35, 59].map(number => Place { scale: :hamlet, number })
-    + [3, 7, 8, 16, 29, 31, 32, 60].map(number => Place { scale: :village, number })
+  (Scale.hamlet.places() + Scale.village.places()).filter(
+    it => most_unfit_win(Town(it)) is not none
+  )
 }
 
 test "a hint is from the best of all the wins that keep the plan, and keeps just its dreams" {
@@ -80,5 +93,20 @@ test "with no vans booked, every town's hints are from the move that it was buil
     hint =
       hint_for(town, Plan(town.solution.words), Dreams(town.solution, [])) else panic("no hint")
     expect Dreams(hint.dreams.win, town.solution.houses()).vans_to_save(town) == []
+  }
+}
+
+test "in any town, no hint spells an unfit word, however near to one the player's vans come" {
+  set_time_limit(120s)
+  for place in each(Scale.all).places() {
+    win = most_unfit_win(Town(place)) else continue
+    for booked in win.vans.map(it => [it].list()) + [win.vans] {
+      var today = Visit(place, booked), showing = Dreams(copy win, [])
+      while today.ask_for_hint(showing) is some(dreams) {
+        sentence = in_words(today.answer else panic("a hint has an answer"), today.plan)
+        expect unfit_words.filter(word => sentence.contains(" {word}.")) == []
+        showing = dreams
+      }
+    }
   }
 }
