@@ -110,3 +110,27 @@ test "in any town, no hint spells an unfit word, however near to one the player'
     }
   }
 }
+
+// This picks a win as Hint would if only those words were crude.
+fn win_avoiding(words: [Text], town: Town, plan: Plan, showing: Dreams) -> Plan? {
+  cleanest = try best_win(plan, worth_of_a_grand_loop, (van, word) => {
+    Size(not words.has(spelled(word))) * worth_of_a_clean_word
+      + worth_of_word(word, van.to, town, showing)
+  })
+
+  is_spoiled = cleanest.houses().any(house => words.has(spelled(word_so_far(cleanest, house))))
+  if is_spoiled { favorite_win(town, plan, showing) } else { cleanest }
+}
+
+test "a longer list of crude words changes no hint whose win had none of them, even in a tie" {
+  set_time_limit(120s)
+  for place in each(Scale.all).places() {
+    town = Town(place)
+    win = most_unfit_win(town) else continue
+    for booked in win.vans {
+      (plan, showing) = (Plan(win.words).with_vans([booked]), Dreams(copy win, win.houses()))
+      earlier = win_avoiding(unfit_words[..21], town, plan, showing) else panic("no win")
+      if is_clean(earlier) { expect hint_for(town, plan, showing)?.dreams.win == earlier }
+    }
+  }
+}

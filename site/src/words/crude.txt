@@ -1,2 +1,3 @@
-ASS COCK DAMN DAMNS FART FARTS HUSSY PIMP PIMPS PRICK RANDY SEX SEXY SHAG SHAGS SLAG SLAGS SMUT TIT
-TITS WENCH
+ASS BONK BUSTY COCK DAMN DAMNS DIKE DIKED DIKES ERECT FART FARTS GROPE HAREM HUMP HUMPS HUSSY LEWD
+LUBE LUBES LUST LUSTY NUDER PANTY PIMP PIMPS POOF POOFS PRICK RANDY SEX SEXY SHAG SHAGS SLAG SLAGS
+SMUT SPANK THONG TIT TITS WENCH
