@@ -63,6 +63,13 @@ pub fn rooms_in(plan: Plan, house: Size) -> List<Room> {
   })
 }
 
+// Every letter is at the same window in both plans.
+pub spec fn look_alike(a: Plan, b: Plan) -> Bool {
+  a.words == b.words and every house in 0..a.words.size {
+    rooms_in(a, house).map(room => room.tenant) == rooms_in(b, house).map(room => room.tenant)
+  }
+}
+
 // What the windows spell so far, which may be a letter short or a letter over.
 pub fn word_so_far(plan: Plan, house: Size) -> Word {
   require house < plan.words.size

@@ -7,6 +7,7 @@ import ./hints { hint_for }
 import ./nightfall { has_moved_well, is_complete, lights_up, wins }
 import ./places { Place }
 import ./plan { Plan, Van, after_booking }
+import ./rooms { look_alike }
 import ./search { can_win, is_win_for }
 import ./town { Town }
 import ./verdict { Verdict, is_right_about, verdict_on }
@@ -60,6 +61,9 @@ pub fn Visit.book(edit self, van: Van) {
   } else {
     @plan == old @plan
   }
+
+  // Nothing changes unless the player can see that a letter has moved.
+  claim if look_alike(@plan, old @plan) { identical(self, old self) }
 
   if not @plan.vans.has(van) { @change_to(@plan.with_vans([van])) }
 }

@@ -1,6 +1,8 @@
+import random
 import ./dreams { Dreams }
 import ./helpers { van }
-import ./places { first_place }
+import ./places { Place, Scale, first_place }
+import ./rooms { gaps_in, rooms_in }
 
 // LAD, PAL and SIN become SAD, ALL and PIN.
 const winning_vans: List<Van> = [van(0, 0, 1, 3), van(1, 0, 2, 0), van(2, 0, 0, 0)]
@@ -101,5 +103,23 @@ test "a visit agrees with a plain stack of plans" (steps: List<Step>) {
     if today.plan.vans != vans or hour != :morning { has_answer = false }
     expect (today.answer is not none) == has_answer
     expect today.marked() == vans.filter(booked => has_answer and booked == bad_van)
+  }
+}
+
+test "of all the gaps in a newcomer's house, just the one where it shows changes nothing" {
+  place = Place { scale: each(Scale.all), number: 1 }
+  var today = Visit(place, []), rng = random.new(place.seed())
+  houses = today.plan.words.size
+  for _ in 0..100 {
+    today.book(van(rng.below(houses), rng.below(5), rng.below(houses), rng.below(6)))
+    for booked in today.plan.vans {
+      rooms = rooms_in(today.plan, booked.to)
+      room = rooms.first_where(it => it.tenant.home == booked.from) else panic("it has no window")
+      for gap in gaps_in(today.plan, booked.to) {
+        var tried = copy today
+        tried.book(Van { ..booked, gap: gap.number })
+        expect (tried == today) == (gap.left < room.x < gap.right)
+      }
+    }
   }
 }
