@@ -11,6 +11,9 @@ import ./streets { Point }
 // Where the letter is on the map, while it's being dragged.
 pub var position: Point? = none
 
+// A browser takes a finger's short drag for a tap as well, which would pick the letter up again.
+pub var has_touch_dragged = false
+
 pub live drag = dragging.drag<Tenant>(
   on.lift: hand.pick_up(value),
   on.follow: follow(),
@@ -32,6 +35,8 @@ task scroll_along {
     follow()
   }
 }
+
+pub fn begin_touch() { @has_touch_dragged = false }
 
 // A letter that's only pressed isn't in the hand yet, but would be once the pointer moved.
 pub fn call_off() {
@@ -77,6 +82,7 @@ fn gap_under(point: Point) -> Aim? {
 }
 
 fn drop() {
+  @has_touch_dragged = true
   follow()
   (some(tenant), some(point)) = (hand.held, @position) else return abandon()
   @position = none

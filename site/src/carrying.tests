@@ -88,6 +88,16 @@ test "a finger can drag a letter past one house to another, unless it's interrup
   expect not is_holding(tab)
 }
 
+test "a shaky finger picks a letter up as a shaky mouse does, and the next tap counts" {
+  tab = open_tab("/")
+  tab.finger_down(map(), 650.0, 86.0)
+  tab.finger_move(map(), 658.0, 86.0)
+  tab.finger_up()
+  expect is_holding(tab)
+  tab.tap("Turn SIN into SPIN")
+  expect windows(tab) == ["LAD", "AL", "SPIN"]
+}
+
 test "a letter that was pressed before the bell can't be dragged after it" {
   tab = open_tab("/")
   tab.set_frame_rate(4)

@@ -192,7 +192,7 @@ fn nudge_the_t(tab: BrowserTab, nudge: Nudge) {
     :finger => {
       tab.finger_down(css("main"), x, y)
       wait(600ms)
-      tab.finger_move(css("main"), x + 12.0, y)
+      tab.finger_move(css("main"), x + 8.0, y)
     }
     :clicks => {
       tab.click(letter)

@@ -3,7 +3,7 @@ import widgets/toasts
 import ./day
 import ./game
 import ./plan { Van }
-import ./rooms { Tenant }
+import ./rooms { Tenant, with_letter_put }
 import ./sound
 
 pub data Aim { house: Size, gap: Size }
@@ -17,7 +17,11 @@ tested claim @held is none or day.hour == :morning
 live proposed_van: Van? = if @held is some(tenant) { @aim?.van_for(tenant) } else { none }
 
 // The map shows the plan as it would be if the letter were let go now.
-pub live preview = if @proposed_van is some(van) { game.plan.with_vans([van]) } else { game.plan }
+pub live preview = if @proposed_van is some(van) {
+  with_letter_put(game.plan, van)
+} else {
+  game.plan
+}
 
 pub fn Aim.van_for(self, tenant: Tenant) -> Van {
   Van { from: tenant.home, leaver: tenant.position, to: @house, gap: @gap }

@@ -13,4 +13,6 @@ pub const unfit_words: List<Text> = """
   ASS COCK DAMN DAMNS FART FARTS HUSSY PIMP PIMPS PRICK RANDY SEX SEXY SHAG SHAGS SLAG SLAGS SMUT
   TIT TITS WENCH BONK BUSTY DIKE DIKED DIKES ERECT GROPE HAREM HUMP HUMPS LEWD LUBE LUBES LUST
   LUSTY NUDER PANTY POOF POOFS SPANK THONG
-  """.words().list().map(word => "{word}")
+  """.words()
+  .list()
+  .map(word => "{word}")

@@ -2,7 +2,7 @@
 // the middle of the house.
 import ./dictionary { Letter, Word }
 import ./nightfall { evening_word, word_by_now }
-import ./plan { Plan }
+import ./plan { Plan, Van }
 import ./streets { lot_width }
 
 pub const widest_room = 46.0
@@ -54,6 +54,7 @@ pub fn rooms_in(plan: Plan, house: Size) -> List<Room> {
   require house < plan.words.size
 
   claim result.map(room => room.tenant.letter(plan)) == word_by_now(plan, house)
+  claim result.map(room => room.tenant) == tenants_in(plan, house)
 
   tenants = tenants_in(plan, house)
   count = F64(tenants.size)
@@ -63,11 +64,31 @@ pub fn rooms_in(plan: Plan, house: Size) -> List<Room> {
   })
 }
 
-// Every letter is at the same window in both plans.
-pub spec fn look_alike(a: Plan, b: Plan) -> Bool {
-  a.words == b.words and every house in 0..a.words.size {
-    rooms_in(a, house).map(room => room.tenant) == rooms_in(b, house).map(room => room.tenant)
+pub fn look_alike(a: Plan, b: Plan) -> Bool {
+  require a.words == b.words
+
+  // That's so just when every letter is at the same window in both plans.
+  spec has_same_windows = every house in 0..a.words.size {
+    rooms_in(a, house) returns _
+      and rooms_in(b, house) returns _
+      and rooms_in(a, house).map(it => it.tenant) == rooms_in(b, house).map(it => it.tenant)
   }
+
+  claim if has_same_windows { result }
+  claim every house in 0..a.words.size {
+    if result {
+      rooms_in(a, house).map(it => it.tenant) == rooms_in(b, house).map(it => it.tenant)
+    }
+  }
+
+  a.houses().all(house => tenants_in(a, house) == tenants_in(b, house))
+}
+
+// Books the van, unless its letter already shows in that gap. Comparing the vans wouldn't do, since
+// the gaps on both sides of a letter that has left show as one.
+pub fn with_letter_put(plan: Plan, van: Van) -> Plan {
+  booked = plan.with_vans([van])
+  if look_alike(booked, plan) { plan } else { booked }
 }
 
 // What the windows spell so far, which may be a letter short or a letter over.

@@ -20,7 +20,12 @@ pub view TownMap() {
   live plan = hand.preview
   live routes = routes_for(@plan.vans, screen.layout)
 
-  <div class="map" on.touchmove={if carrying.drag.is_pressed { event.prevent_default() }}>
+  <div
+    class="map"
+    on.touchstart={carrying.begin_touch()}
+    on.touchmove={if carrying.drag.is_pressed { event.prevent_default() }}
+    on.touchend={if carrying.has_touch_dragged { event.prevent_default() }}
+  >
     <svg
       viewBox="{@bounds.left} {@bounds.top} {@bounds.width} {@bounds.height}"
       role="group"

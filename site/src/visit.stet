@@ -7,7 +7,7 @@ import ./hints { hint_for }
 import ./nightfall { has_moved_well, is_complete, lights_up, wins }
 import ./places { Place }
 import ./plan { Plan, Van, after_booking }
-import ./rooms { look_alike }
+import ./rooms { look_alike, with_letter_put }
 import ./search { can_win, is_win_for }
 import ./town { Town }
 import ./verdict { Verdict, is_right_about, verdict_on }
@@ -56,7 +56,9 @@ pub fn Visit.new(place: Place, saved: [Van]) -> Visit {
 }
 
 pub fn Visit.book(edit self, van: Van) {
-  claim if old @hour == :morning and not (old @plan).vans.has(van) {
+  spec is_where_it_shows = look_alike((old @plan).with_vans([van]), old @plan)
+  claim if (old @plan).vans.has(van) { @plan == old @plan }
+  claim if old @hour == :morning and not is_where_it_shows {
     @plan.vans == after_booking((old @plan).vans, van, @plan.words)
   } else {
     @plan == old @plan
@@ -65,7 +67,8 @@ pub fn Visit.book(edit self, van: Van) {
   // Nothing changes unless the player can see that a letter has moved.
   claim if look_alike(@plan, old @plan) { identical(self, old self) }
 
-  if not @plan.vans.has(van) { @change_to(@plan.with_vans([van])) }
+  changed = with_letter_put(@plan, van)
+  if changed != @plan { @change_to(changed) }
 }
 
 pub fn Visit.cancel(edit self, house: Size) {
