@@ -2,7 +2,7 @@
 import router
 import storage
 import widgets/toasts
-import ./journal { Journal, merged }
+import ./journal { Journal, merged, restored }
 import ./places { Place, first_place }
 import ./plan { Plan, Van }
 import ./sound
@@ -13,7 +13,7 @@ import ./visit { Visit }
 live reader = storage.slot("journal", Journal(), on.outside_change: follow_storage())
 live writer = storage.slot("journal", Journal())
 
-// What was in storage when this tab last read it.
+// What was in storage when this tab last read it, with any towns that a fresh start has left out.
 var last_stored = @reader.value
 
 // That, and any of this tab's work that's still waiting for room.
@@ -32,9 +32,9 @@ pub live marked = @today.marked()
 
 pub live dreams = @saved.entry(@place).dreams(@town)
 
-// The plan on the map is the one that a reload would bring back.
+// The plan on the map is the one that a reload would bring back, unless a fresh start has lost it.
 tested claim @writer.has_failed
-  or @plan == Plan(@plan.words).with_vans(@reader.value.entry(@place).vans)
+  or @plan == Plan(@plan.words).with_vans(restored(@reader.value, @last_stored).entry(@place).vans)
 
 pub fn linked_place() -> Place? { Place.from_code(try router.query("town")) }
 
@@ -84,7 +84,7 @@ pub fn send_vans() { @today.ring_bell() }
 pub fn fall_night() {
   catch_up()
   @today.fall_night()
-  save(it => it.record_award(@today))
+  if @today.hour == :night { save(it => it.record_award(@today)) }
 }
 
 pub fn return_to_morning() { @today.return_to_morning() }
@@ -111,14 +111,16 @@ fn save(record: fn(edit Journal)) {
 fn catch_up() { @reader.read_again() }
 
 fn follow_storage() {
-  if @reader.found is some(theirs) {
+  if @reader.found is some(found) {
+    theirs = restored(found, @last_stored)
     @saved = merged(@last_stored, @saved, theirs, @place)
-  } else if not @writer.has_failed {
+    @last_stored = theirs
+  } else {
     // The journal was erased. If a save has failed, that may have been to make room.
-    @saved = Journal()
+    if not @writer.has_failed { @saved = Journal() }
+    @last_stored = Journal()
   }
 
-  @last_stored = @reader.value
   @today.follow_saved(@saved.entry(@place).vans)
 }
 

@@ -18,7 +18,13 @@ pub data Entry is Json {
   dreamers: List<Size> = [],
   dream_vans: List<Van> = [],
   award: Award = :nothing,
+  knows_plan: Bool = true,
+  knows_hints: Bool = true,
 }
+
+// A journal knows a town's plan or its hints once a player has changed them. That tells a town that
+// has been cleared from one that's empty because the journal has started afresh.
+const blank_entry = Entry { knows_plan: false, knows_hints: false }
 
 pub fn Entry.dreams(self, town: Town) -> Dreams { Dreams.from_saved(town, @dreamers, @dream_vans) }
 
@@ -36,7 +42,7 @@ pub type Journal { entries: Map<Text, Entry> = Map(), pub readonly last_visited:
 pub Journal is Json
 
 pub fn Journal.new() -> Journal {
-  claim every place: Place { result.entry(place).award == :nothing }
+  claim every place: Place { result.entry(place) == blank_entry }
 
   Journal {}
 }
@@ -57,7 +63,7 @@ fn Entry.grant(edit self, award: Award) {
 
 pub fn Journal.entry(self, place: Place) -> Entry { @entry_at(place.code()) }
 
-fn Journal.entry_at(self, code: Str) -> Entry { @entries.get(code) else Entry {} }
+fn Journal.entry_at(self, code: Str) -> Entry { @entries.get(code) else blank_entry }
 
 pub spec fn agree_elsewhere(a: Journal, b: Journal, here: Place) -> Bool {
   every other: Place { other == here or a.entry(other) == b.entry(other) }
@@ -70,29 +76,40 @@ pub fn Journal.record_arrival(edit self, place: Place) {
 }
 
 pub fn Journal.record_plan(edit self, today: Visit) {
-  claim @entry(today.place) == Entry { ..(old self).entry(today.place), vans: today.plan.vans }
+  spec before = (old self).entry(today.place)
+  spec knows_plan = before.knows_plan or today.plan.vans != before.vans
+  claim @entry(today.place) == Entry { ..before, vans: today.plan.vans, knows_plan }
   claim agree_elsewhere(self, old self, today.place)
 
-  @entries.get_or_insert(today.place.code(), Entry {}).vans = today.plan.vans
+  edit entry = @entries.get_or_insert(today.place.code(), blank_entry)
+  if entry.vans != today.plan.vans { (entry.vans, entry.knows_plan) = (today.plan.vans, true) }
 }
 
 pub fn Journal.record_dreams(edit self, today: Visit, dreams: Dreams) {
   spec before = (old self).entry(today.place)
-  claim @entry(today.place)
-    == Entry { ..before, dreamers: dreams.houses, dream_vans: dreams.vans_to_save(today.town) }
+  claim @entry(today.place) == Entry {
+    ..before,
+    dreamers: dreams.houses,
+    dream_vans: dreams.vans_to_save(today.town),
+    knows_hints: true,
+  }
+
   claim agree_elsewhere(self, old self, today.place)
 
-  edit entry = @entries.get_or_insert(today.place.code(), Entry {})
+  edit entry = @entries.get_or_insert(today.place.code(), blank_entry)
   (entry.dreamers, entry.dream_vans) = (dreams.houses, dreams.vans_to_save(today.town))
+  entry.knows_hints = true
 }
 
 pub fn Journal.forget_hints(edit self, place: Place) {
-  claim @entry(place) == Entry { ..(old self).entry(place), dreamers: [], dream_vans: [] }
+  claim @entry(place)
+    == Entry { ..(old self).entry(place), dreamers: [], dream_vans: [], knows_hints: true }
   claim agree_elsewhere(self, old self, place)
 
-  edit entry = @entries.get_or_insert(place.code(), Entry {})
+  edit entry = @entries.get_or_insert(place.code(), blank_entry)
   entry.dreamers.clear()
   entry.dream_vans.clear()
+  entry.knows_hints = true
 }
 
 pub fn Journal.record_award(edit self, today: Visit) {
@@ -119,7 +136,7 @@ pub fn Journal.record_award(edit self, today: Visit) {
   claim @entry(today.place) == Entry { ..before, award: @entry(today.place).award }
 
   if today.hour != :night { return }
-  @entries.get_or_insert(today.place.code(), Entry {}).grant(award_for(today.plan))
+  @entries.get_or_insert(today.place.code(), blank_entry).grant(award_for(today.plan))
 }
 
 spec fn hints_in(entry: Entry) -> (List<Size>, List<Van>) { (entry.dreamers, entry.dream_vans) }
@@ -145,7 +162,11 @@ spec fn is_fair_merge(
   has_right_hints = (hints_in(ours) != hints_in(base) or hints_in(joined) == hints_in(theirs))
     and (hints_in(theirs) != hints_in(base) or hints_in(joined) == hints_in(ours))
 
-  has_better_award and has_right_plan and has_right_hints
+  // A change is never mistaken for a fresh start, nor a fresh start for a change.
+  knows_what_they_do = joined.knows_plan == (ours.knows_plan or theirs.knows_plan)
+    and joined.knows_hints == (ours.knows_hints or theirs.knows_hints)
+
+  has_better_award and has_right_plan and has_right_hints and knows_what_they_do
 }
 
 // Joins what this tab has to what another has saved. Both began from `base`, so whatever `ours` has
@@ -198,6 +219,8 @@ fn merged_entry(code: Str, base: Entry, ours: Entry, theirs: Entry, is_open: Boo
 
   var joined = copy theirs
   joined.grant(ours.award)
+  joined.knows_plan = ours.knows_plan or theirs.knows_plan
+  joined.knows_hints = ours.knows_hints or theirs.knows_hints
   if ours.vans != base.vans and (is_open or theirs.vans == base.vans) { joined.vans = ours.vans }
 
   if have_same_hints(ours, base) or have_same_hints(ours, theirs) { return joined }
@@ -218,6 +241,68 @@ fn merged_dreams(base: Dreams, ours: Dreams, theirs: Dreams, is_open: Bool) -> D
   win = if is_open { ours.win_with_most_of(added) } else { added.win_with_most_of(ours) }
   kept = ours.kept_by(win)
   Dreams(win, kept + added.kept_by(win).filter(house => not kept.has(house)))
+}
+
+// Gives the journal that was found in storage, with what it doesn't know from an earlier one.
+pub fn restored(found: Journal, earlier: Journal) -> Journal {
+  claim every place: Place {
+    result.entry(place) == restored_entry(found.entry(place), earlier.entry(place))
+  }
+
+  codes = earlier.entries.keys()
+  var whole = copy found
+  for at, code in codes {
+    invariant every other: Text {
+      whole.entry_at(other)
+        == if codes[..at].has(other) {
+          restored_entry(found.entry_at(other), earlier.entry_at(other))
+        } else {
+          found.entry_at(other)
+        }
+    }
+
+    whole.entries[code] = restored_entry(found.entry_at(code), earlier.entry_at(code))
+  }
+
+  whole
+}
+
+fn restored_entry(found: Entry, earlier: Entry) -> Entry {
+  var whole = copy found
+  if earlier.knows_plan and not found.knows_plan {
+    (whole.vans, whole.knows_plan) = (earlier.vans, true)
+  }
+
+  if earlier.knows_hints and not found.knows_hints {
+    (whole.dreamers, whole.dream_vans) = (earlier.dreamers, earlier.dream_vans)
+    whole.knows_hints = true
+  }
+
+  whole
+}
+
+// A tab that takes in a journal keeps each plan and each set of hints that no player has changed
+// there. Where one has, as by Clear or Forget hints, that reaches a tab with no unsaved work.
+pub proof fn only_a_players_change_reaches_a_tab(
+  base: Journal,
+  ours: Journal,
+  found: Journal,
+  open_place: Place,
+  place: Place,
+) {
+  spec was = base.entry(place)
+  spec mine = ours.entry(place)
+  spec theirs = found.entry(place)
+  claim if restored(found, base) returns whole
+      and merged(base, ours, whole, open_place) returns joined {
+    kept = joined.entry(place)
+    (if was.knows_plan and not theirs.knows_plan { kept.vans == mine.vans })
+      and (if was.knows_hints and not theirs.knows_hints { hints_in(kept) == hints_in(mine) })
+      and (if theirs.knows_plan and mine.vans == was.vans { kept.vans == theirs.vans })
+      and (if theirs.knows_hints and hints_in(mine) == hints_in(was) {
+        hints_in(kept) == hints_in(theirs)
+      })
+  }
 }
 
 pub fn Journal.resume(self, place: Place) -> Visit {

@@ -1,3 +1,4 @@
+import json
 import ./dictionary { spelled }
 import ./helpers { plan_of, van }
 import ./places { first_place }
@@ -78,9 +79,9 @@ test "vans are saved only for dreams that the town's own move doesn't have" {
   var played = Journal()
   today = Visit(first_place, [])
   played.record_dreams(today, other_move([1, 0]).dreams(today.town))
-  expect played.entry(first_place) == other_move([1, 0])
+  expect played.entry(first_place) == Entry { ..other_move([1, 0]), knows_plan: false }
   played.record_dreams(today, other_move([1]).dreams(today.town))
-  expect played.entry(first_place) == own_move([1])
+  expect played.entry(first_place) == Entry { ..own_move([1]), knows_plan: false }
 }
 
 fn merged_words(base: Entry, ours: Entry, theirs: Entry, is_open: Bool) -> Text {
@@ -99,4 +100,14 @@ test "dreams from different wins are joined if they fit, and none that was taken
   expect merged_words(own_move([0]), Entry {}, other_move([0]), is_open) == "AND"
   expect merged_words(own_move([0]), own_move([0, 2]), other_move([0]), is_open) == "AND"
   expect merged_words(own_move([0]), other_move([0]), own_move([0, 1]), is_open) == "AND ALL"
+}
+
+test "an empty town in an older save counts as cleared, and a missing one doesn't" {
+  var played = Journal()
+  today = Visit(first_place, and_all_sip)
+  played.record_plan(today)
+  played.record_dreams(today, own_move([1]).dreams(today.town))
+  expect restored(Journal(), played) == played
+  older = json.decode<Journal>(`{"entries":{"hamlet-1":{"vans":[],"dreamers":[]}}}`)
+  expect restored(older, played) == older
 }
