@@ -1,5 +1,6 @@
 #!/usr/bin/env python3
 """Looks at the list of towns with forced colors on, which a page test can't turn on."""
+import itertools
 import json
 
 from chromium import Tab, open_tab
@@ -9,6 +10,8 @@ JOURNAL = {"entries": {
     "hamlet-3": {"vans": [{"from": 0, "leaver": 0, "to": 1, "gap": 0}]},
     "hamlet-5": {"award": "lights_on"},
 }}
+
+TOWNS = {"not begun": 4, "begun": 3, "lights on": 5, "grand loop": 1}
 
 
 def link(number):
@@ -51,11 +54,27 @@ def difference(a, b):
     return sum(abs(x - y) > 0.5 for x, y in zip(a, b)) / len(a)
 
 
-def a_won_town_stands_out(tab):
-    tab.open_towns("light")
+def each_kind_of_town_has_its_own_picture(tab, theme):
+    tab.open_towns(theme)
+    numbered = {kind: tab.picture(f"{link(number)} .place") for kind, number in TOWNS.items()}
     tab.hide_numbers()
-    assert difference(tab.picture(link(1)), tab.picture(link(4))) > 0.05, "hamlet-1 looks like hamlet-4"
+    towns = {kind: tab.picture(f"{link(number)} .place") for kind, number in TOWNS.items()}
+    for kind in TOWNS:
+        assert difference(numbered[kind], towns[kind]) > 0.01, f"{theme}: the number of {kind} is faint"
+
+    for a, b in itertools.combinations(TOWNS, 2):
+        assert difference(towns[a], towns[b]) > 0.05, f"{theme}: {a} looks like {b}"
+
+    legend = tab.ask("[...document.querySelectorAll('.legend > span')].map(item => item.textContent)")
+    assert legend == list(TOWNS)[1:], legend
+    for nth, kind in enumerate(legend, start=1):
+        key = tab.picture(f".legend > :nth-child({nth}) .place")
+        nearest = min(TOWNS, key=lambda other: difference(key, towns[other]))
+        assert nearest == kind, f"{theme}: the legend's {kind} looks like {nearest}"
+
+    assert difference(tab.picture(link(2)), tab.picture(link(4))) > 0.05, f"{theme}: the open town isn't marked"
 
 
 with open_tab(AtlasTab) as tab:
-    a_won_town_stands_out(tab)
+    for theme in ["light", "dark"]:
+        each_kind_of_town_has_its_own_picture(tab, theme)
