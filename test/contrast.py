@@ -57,7 +57,9 @@ def difference(a, b):
 def each_kind_of_town_has_its_own_picture(tab, theme):
     tab.open_towns(theme)
     numbered = {kind: tab.picture(f"{link(number)} .place") for kind, number in TOWNS.items()}
+    open_town = tab.picture(link(2))
     tab.hide_numbers()
+    assert difference(open_town, tab.picture(link(2))) > 0.01, f"{theme}: the open town's number is faint"
     towns = {kind: tab.picture(f"{link(number)} .place") for kind, number in TOWNS.items()}
     for kind in TOWNS:
         assert difference(numbered[kind], towns[kind]) > 0.01, f"{theme}: the number of {kind} is faint"

@@ -25,3 +25,15 @@ a:hover, a[aria-current] { box-shadow: 0 0 0 2px var(--primary) }
 .legend, .legend > span { display: flex; align-items: center; gap: 1rem; font-size: 0.85rem }
 .legend > span { gap: 0.35rem }
 .legend .place { width: 1.2rem; padding: 0 }
+
+/* Forced colors take backgrounds and shadows away, so here the houses differ in how much of them is
+   filled in: nothing, the outline, the whole, or all but the roof. */
+@media (forced-colors: active) {
+  a:hover, a[aria-current] { forced-color-adjust: none; background: none; border: 2px solid Highlight; padding: 1px; box-shadow: none }
+  .place { forced-color-adjust: none; position: relative; background: CanvasText; color: Canvas }
+  .untouched { background: none }
+  .untouched, .begun { color: CanvasText }
+  :is(.begun, .grand_loop)::before { content: ""; position: absolute; inset: 0; z-index: -1; background: Canvas }
+  .begun::before { clip-path: polygon(50% 9%, 83% 36%, 83% 93%, 17% 93%, 17% 36%) }
+  .grand_loop::before { clip-path: polygon(50% 9%, 83% 36%, 83% 42%, 17% 42%, 17% 36%) }
+}
