@@ -243,42 +243,41 @@ fn merged_dreams(base: Dreams, ours: Dreams, theirs: Dreams, is_open: Bool) -> D
   Dreams(win, kept + added.kept_by(win).filter(house => not kept.has(house)))
 }
 
+spec fn is_restored(found: Entry, earlier: Entry, whole: Entry) -> Bool {
+  plan_source = if earlier.knows_plan and not found.knows_plan { earlier } else { found }
+  hints_source = if earlier.knows_hints and not found.knows_hints { earlier } else { found }
+  (whole.vans, whole.knows_plan) == (plan_source.vans, plan_source.knows_plan)
+    and (hints_in(whole), whole.knows_hints) == (hints_in(hints_source), hints_source.knows_hints)
+    and whole.award == found.award
+}
+
 // Gives the journal that was found in storage, with what it doesn't know from an earlier one.
 pub fn restored(found: Journal, earlier: Journal) -> Journal {
   claim every place: Place {
-    result.entry(place) == restored_entry(found.entry(place), earlier.entry(place))
+    is_restored(found.entry(place), earlier.entry(place), result.entry(place))
   }
 
-  codes = earlier.entries.keys()
   var whole = copy found
-  for at, code in codes {
+  for code, known in earlier.entries {
     invariant every other: Text {
-      whole.entry_at(other)
-        == if codes[..at].has(other) {
-          restored_entry(found.entry_at(other), earlier.entry_at(other))
-        } else {
-          found.entry_at(other)
-        }
+      if _rest.has(other) {
+        whole.entry_at(other) == found.entry_at(other)
+      } else {
+        is_restored(found.entry_at(other), earlier.entry_at(other), whole.entry_at(other))
+      }
     }
 
-    whole.entries[code] = restored_entry(found.entry_at(code), earlier.entry_at(code))
+    whole.entries.get_or_insert(code, blank_entry).fill_in(known)
   }
 
   whole
 }
 
-fn restored_entry(found: Entry, earlier: Entry) -> Entry {
-  var whole = copy found
-  if earlier.knows_plan and not found.knows_plan {
-    (whole.vans, whole.knows_plan) = (earlier.vans, true)
+fn Entry.fill_in(edit self, earlier: Entry) {
+  if earlier.knows_plan and not @knows_plan { (@vans, @knows_plan) = (earlier.vans, true) }
+  if earlier.knows_hints and not @knows_hints {
+    (@dreamers, @dream_vans, @knows_hints) = (earlier.dreamers, earlier.dream_vans, true)
   }
-
-  if earlier.knows_hints and not found.knows_hints {
-    (whole.dreamers, whole.dream_vans) = (earlier.dreamers, earlier.dream_vans)
-    whole.knows_hints = true
-  }
-
-  whole
 }
 
 // A tab that takes in a journal keeps each plan and each set of hints that no player has changed
