@@ -47,6 +47,16 @@ class Tab:
             assert time.monotonic() < deadline, f"it never became true that {condition}"
             time.sleep(0.05)
 
+    def open_town(self, code, entries):
+        """Opens a town from a save that has just these entries, and waits for the page to save."""
+        # Storage can be set only from the site's own address, and the icon runs none of the game.
+        self.call("Page.navigate", url=f"{self.address}/icon.svg")
+        self.wait_until("location.pathname == '/icon.svg'")
+        save = json.dumps({"entries": entries})
+        self.ask(f"localStorage.journal = {json.dumps(save)}")
+        self.call("Page.navigate", url=f"{self.address}/?town={code}")
+        self.wait_until("localStorage.journal.includes('last_visited')")
+
     def close(self):
         # Chromium leaves once nobody can send it commands.
         self.browser.stdin.close()

@@ -1,15 +1,14 @@
 #!/usr/bin/env python3
 """Looks at the list of towns with forced colors on, which a page test can't turn on."""
 import itertools
-import json
 
 from chromium import Tab, open_tab
 
-JOURNAL = {"entries": {
+ENTRIES = {
     "hamlet-1": {"award": "grand_loop"},
     "hamlet-3": {"vans": [{"from": 0, "leaver": 0, "to": 1, "gap": 0}]},
     "hamlet-5": {"award": "lights_on"},
-}}
+}
 
 TOWNS = {"not begun": 4, "begun": 3, "lights on": 5, "grand loop": 1}
 
@@ -23,11 +22,7 @@ class AtlasTab(Tab):
         self.call("Emulation.setDeviceMetricsOverride", width=800, height=700, deviceScaleFactor=4, mobile=False)
         features = {"forced-colors": "active", "prefers-color-scheme": theme, "prefers-reduced-motion": "reduce"}
         self.call("Emulation.setEmulatedMedia", features=[{"name": name, "value": value} for name, value in features.items()])
-        self.call("Page.navigate", url=f"{self.address}/icon.svg")
-        self.wait_until("location.pathname == '/icon.svg'")
-        self.ask(f"localStorage.journal = {json.dumps(json.dumps(JOURNAL))}")
-        self.call("Page.navigate", url=f"{self.address}/?town=hamlet-2")
-        self.wait_until("localStorage.journal.includes('last_visited')")
+        self.open_town("hamlet-2", ENTRIES)
         self.ask("document.querySelector('nav button').click()")
         self.wait_until("document.querySelector('.places') != null")
 

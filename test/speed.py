@@ -5,7 +5,6 @@ The search has the most to try when no van ties it down. That's so for an empty 
 that can't win, whose marks come from a search of the whole town. Hint searches twice if the
 dreams that show would lead to a crude word.
 """
-import json
 import sys
 
 from chromium import open_tab
@@ -48,13 +47,9 @@ def crude_dream(number):
     return {"dreamers": [house], "dream_vans": vans}
 
 
-def open_city(tab, code, entry):
-    tab.call("Page.navigate", url=f"{tab.address}/icon.svg")
-    tab.wait_until("location.pathname == '/icon.svg'")
-    journal = json.dumps({"entries": {code: entry}})
-    tab.ask(f"localStorage.journal = {json.dumps(journal)}")
-    tab.call("Page.navigate", url=f"{tab.address}/?town={code}")
-    tab.wait_until("localStorage.journal.includes('last_visited')")
+def open_city(tab, number, entry):
+    code = f"city-{number}"
+    tab.open_town(code, {code: entry})
 
 
 def press(tab, name):
@@ -75,13 +70,13 @@ with open_tab() as tab:
             ([], "Hint", "In one plan that works"),
             (FIRST_LETTERS, "Hint", "This plan can't win."),
         ]:
-            open_city(tab, f"city-{number}", {"vans": vans, "dreamers": [0, 5]})
+            open_city(tab, number, {"vans": vans, "dreamers": [0, 5]})
             advice, milliseconds = press(tab, name)
             assert advice.startswith(expected), f"{name} in city-{number} said: {advice}"
             times.append((milliseconds, f"{name} in city-{number}, with {len(vans)} vans"))
 
     for number in CRUDE_WINS:
-        open_city(tab, f"city-{number}", crude_dream(number))
+        open_city(tab, number, crude_dream(number))
         assert tab.ask("document.querySelector('.dream').textContent") == "?"
         advice, milliseconds = press(tab, "Hint")
         assert advice.endswith("no longer fit.") and "secret" not in advice, f"Hint in city-{number} said: {advice}"

@@ -1,5 +1,6 @@
-import test_tabs { css, open_blank_tab, open_tab, wait }
+import test_tabs { css, open_tab, wait }
 import ./playing { is_holding, plan_a_win, ring, ring_and_wait, send, windows }
+import ./saves { SavedTown, open_with_save, save_of }
 
 with test_tabs
 
@@ -53,9 +54,7 @@ test "going back to a smaller town leaves the held letter behind" {
 }
 
 test "a town that was lit by separate loops is counted, but isn't marked as a grand loop" {
-  tab = open_blank_tab()
-  tab.store(:local, "journal", `{"entries":{"hamlet-3":{"award":"lights_on"}}}`)
-  tab.visit("/")
+  tab = open_with_save(save_of([("hamlet-3", SavedTown { award: "lights_on" })]))
   tab.click("Towns")
   expect tab.is_visible("3, Comma Nook, lights on")
   expect tab.texts(css(".tally")) == ["3 houses each. You’ve lit 1 of 60."]

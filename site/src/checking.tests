@@ -1,11 +1,12 @@
 // Check, as the player meets it.
-import json
 import test_tabs { BrowserTab, css, open_tab, role, wait }
 import ./helpers { van }
+import ./plan { Van }
 import ./playing {
   advice, check, is_holding, plan_a_win, ring_and_wait, send, send_s_to_tilt, send_t_to_sold,
   send_to_gap, marks, send_first_letters_round_city, windows,
 }
+import ./saves { SavedTown, save_of, store_save }
 
 with test_tabs
 
@@ -91,14 +92,13 @@ test "leaving the town ends the answer, but another tab's work elsewhere doesn't
   expect advice(tab) == loop_is_closed
 }
 
-fn save_unheard(tab: BrowserTab, code: Str, vans: Str) {
-  journal = `{"entries":{"` + code + `":{"vans":` + vans + `}}}`
-  tab.store(:local, "journal", journal, is_heard: false)
+fn save_unheard(tab: BrowserTab, vans: List<Van>) {
+  store_save(tab, save_of([("hamlet-1", SavedTown { vans })]), is_heard: false)
 }
 
 test "Check judges the plan that's saved, even if this tab hasn't heard of it" {
   tab = open_tab("/")
-  save_unheard(tab, "hamlet-1", json.encode([van(0, 2, 2, 0)]))
+  save_unheard(tab, [van(0, 2, 2, 0)])
   expect check(tab) == "This plan can't win. Cancel the D from LAD."
 }
 
@@ -170,7 +170,7 @@ test "Cancel marked cancels nothing if another tab has changed the plan unheard"
   tab = open_tab("/")
   send(tab, "D, letter 3 of LAD", "SIN into DSIN")
   tab.press("c")
-  save_unheard(tab, "hamlet-1", json.encode([van(0, 2, 2, 0), van(1, 0, 0, 0)]))
+  save_unheard(tab, [van(0, 2, 2, 0), van(1, 0, 0, 0)])
   tab.click("Cancel marked")
   expect tab.texts(css(".van")) == ["D", "P"] and marks(tab) == "" and tab.is_disabled("Undo")
 }

@@ -1,37 +1,12 @@
-import json
 import test_tabs { BrowserTab, css, open_blank_tab, open_tab, wait }
-import ./places { Scale }
+import ./helpers { van }
 import ./playing { is_holding, plan_a_win, ring, ring_and_wait, send, turn_pal_into_all, windows }
+import ./saves {
+  SavedTown, awards, open_with_save, save_of, saved_journal, store_save, stored_save,
+  two_winning_plans, with_negative, with_town,
+}
 
 with test_tabs
-
-// This is in the form that players' browsers already hold. The hamlet's plan wins by one loop, and
-// the village's by two.
-const two_winning_plans = `{"entries":{`
-  + `"hamlet-1":{"vans":[{"from":0,"leaver":0,"to":1,"gap":3},{"from":1,"leaver":0,"to":2,"gap":0},`
-  + `{"from":2,"leaver":0,"to":0,"gap":0}],"dreamers":[],"award":"nothing"},`
-  + `"village-1":{"vans":[{"from":4,"leaver":0,"to":3,"gap":4},{"from":3,"leaver":1,"to":4,"gap":2},`
-  + `{"from":1,"leaver":0,"to":0,"gap":2},{"from":0,"leaver":2,"to":2,"gap":3},`
-  + `{"from":2,"leaver":0,"to":1,"gap":3}],"dreamers":[],"award":"nothing"}},`
-  + `"last_visited":"hamlet-1"}`
-
-fn open_ready_to_win() -> BrowserTab {
-  tab = open_blank_tab()
-  tab.store(:local, "journal", two_winning_plans)
-  tab.visit("/")
-  tab
-}
-
-// This reads what's saved, and not what any tab has in mind.
-fn saved_journal(tab: BrowserTab) -> Journal {
-  json.try_decode<Journal>(tab.stored(:local, "journal") else "") else panic("no journal is saved")
-}
-
-fn awards(tab: BrowserTab) -> List<Text> {
-  kept = saved_journal(tab)
-  lit = Scale.all.flat_map(scale => scale.places()).filter(it => kept.is_lit(it))
-  lit.map(it => "{it.code()} {kept.entry(it).award.name}")
-}
 
 test "a link opens its town, and a bad link opens the town that was visited last" {
   tab = open_tab("/?town=village-1")
@@ -53,23 +28,18 @@ test "each town keeps its own plan, without what was undone" {
 }
 
 test "saved vans that break the rules are left out" {
-  damaged = [
-    `{"from":0,"leaver":0,"to":2,"gap":0}`,
-    `{"from":1,"leaver":0,"to":2,"gap":1}`,
-    `{"from":2,"leaver":7,"to":9,"gap":0}`,
-  ]
-  tab = open_blank_tab()
-  tab.store(:local, "journal", `{"entries":{"hamlet-1":{"vans":[` + damaged.join(",") + `]}}}`)
-  tab.visit("/")
+  vans = [van(0, 0, 2, 0), van(1, 0, 2, 1), van(2, 7, 9, 0)].list()
+  tab = open_with_save(save_of([("hamlet-1", SavedTown { vans })]))
   expect windows(tab) == ["LAD", "AL", "SPIN"]
 }
 
 test "a save that can't be read is set aside whole, and the game starts afresh" {
-  damaged = `{"entries":{"hamlet-2":{"award":"grand_loop"},`
-    + `"hamlet-1":{"vans":[{"from":0,"leaver":-1,"to":1,"gap":0}]}}}`
-  tab = open_blank_tab()
-  tab.store(:local, "journal", damaged)
-  tab.visit("/")
+  whole = save_of([
+    ("hamlet-2", SavedTown { award: "grand_loop" }),
+    ("hamlet-1", SavedTown { vans: [van(0, 0, 1, 0)] }),
+  ])
+  damaged = with_negative(whole, "leaver", 0)
+  tab = open_with_save(damaged)
   expect windows(tab) == ["LAD", "PAL", "SIN"] and awards(tab).is_empty()
   expect tab.stored(:local, "journal.unread") == damaged
 }
@@ -94,7 +64,7 @@ test "another tab's work on a different town disturbs nothing" {
 }
 
 test "two tabs whose vans drive at once each earn their own town's award, at nightfall" {
-  (hamlet, village) = (open_ready_to_win(), open_tab("/?town=village-1"))
+  (hamlet, village) = (open_with_save(two_winning_plans()), open_tab("/?town=village-1"))
   village.set_frame_rate(4)
   ring(hamlet)
   ring(village)
@@ -107,7 +77,7 @@ test "two tabs whose vans drive at once each earn their own town's award, at nig
 }
 
 test "leaving while the vans drive earns nothing, even if the next town's plan would win too" {
-  tab = open_ready_to_win()
+  tab = open_with_save(two_winning_plans())
   ring(tab)
   tab.click("Towns")
   tab.click("Village")
@@ -119,7 +89,7 @@ test "leaving while the vans drive earns nothing, even if the next town's plan w
 }
 
 test "a plan that another tab spoils goes dark, and keeps only an award that it had already won" {
-  (tab, other) = (open_ready_to_win(), open_tab("/"))
+  (tab, other) = (open_with_save(two_winning_plans()), open_tab("/"))
   other.set_frame_rate(4)
   (delay, awards_won) = each((2s, 0), (5s, 1))
   ring(tab)
@@ -139,12 +109,14 @@ test "a town can still be played and won if nothing can be saved" {
 }
 
 // In the other tab, the P of PAL has been sent to SIN, and LAD has had its hint.
-const other_tabs_work = `{"entries":{"hamlet-1":`
-  + `{"vans":[{"from":1,"leaver":0,"to":2,"gap":1}],"dreamers":[0]}},"last_visited":"hamlet-1"}`
+fn other_tabs_work() -> Text {
+  entry = SavedTown { vans: [van(1, 0, 2, 1)], dreamers: [0] }
+  save_of([("hamlet-1", entry)], last_visited: "hamlet-1")
+}
 
 test "a van that's booked before another tab's save is heard joins that tab's van" {
   tab = open_tab("/")
-  tab.store(:local, "journal", other_tabs_work, is_heard: false)
+  store_save(tab, other_tabs_work(), is_heard: false)
   send(tab, "S, letter 1 of SIN", "LAD into SLAD")
   expect windows(tab) == ["SLAD", "AL", "PIN"]
   tab.reload()
@@ -156,11 +128,11 @@ type Deed = book_a_van | cancel_a_van | clear_all | undo | hint | forget | night
 // Gives what the windows spell and what's saved, once the deed has followed another tab's save.
 fn outcome_of(deed: Deed, is_heard: Bool) -> (List<Text>, Journal) {
   tab = open_blank_tab(browser: if is_heard { "heard" } else { "missed" })
-  tab.store(:local, "journal", two_winning_plans)
+  store_save(tab, two_winning_plans())
   tab.visit("/")
   if deed == :forget { tab.click("Hint") }
   if deed == :nightfall { ring(tab) }
-  tab.store(:local, "journal", other_tabs_work, is_heard: is_heard)
+  store_save(tab, other_tabs_work(), is_heard: is_heard)
   match deed {
     :book_a_van => {
       tab.click("I, letter 2 of SIN")
@@ -192,7 +164,7 @@ test "work that couldn't be saved stays on the map, whatever another tab saves" 
   tab = open_tab("/")
   tab.set_storage_full(true)
   send(tab, "P, letter 1 of PAL", "SIN into SPIN")
-  tab.store(:local, "journal", `{"last_visited":"hamlet-2"}`, is_heard: each(true, false))
+  store_save(tab, `{"last_visited":"hamlet-2"}`, is_heard: each(true, false))
   send(tab, "S, letter 1 of SIN", "LAD into SLAD")
   expect windows(tab) == ["SLAD", "AL", "PIN"]
 }
@@ -243,21 +215,14 @@ fn do_work(tab: BrowserTab, work: Work) {
 
 // The other tab saves a plan, a hint and an award in a town of its own.
 fn save_elsewhere(tab: BrowserTab, is_heard: Bool) {
-  entry =
-    `"city-9":{"vans":[{"from":0,"leaver":0,"to":1,"gap":0}],"dreamers":[3],"award":"lights_on"},`
-  text = tab.stored(:local, "journal") else panic("no journal is saved")
-  tab.store(
-    :local,
-    "journal",
-    text.replace(`"entries":{`, `"entries":{` + entry),
-    is_heard: is_heard,
-  )
+  entry = SavedTown { vans: [van(0, 0, 1, 0)], dreamers: [3], award: "lights_on" }
+  store_save(tab, with_town(stored_save(tab), "city-9", entry), is_heard: is_heard)
 }
 
 // Gives all that's saved after some work, another tab's save and one more change.
 fn saved_after(work: Work, was_full: Bool, is_heard: Bool) -> (Journal, Text?) {
   tab = open_blank_tab(browser: if was_full { "full" } else { "roomy" })
-  tab.store(:local, "journal", two_winning_plans)
+  store_save(tab, two_winning_plans())
   tab.visit("/")
   tab.press("h")
   tab.set_storage_full(was_full)
@@ -280,7 +245,7 @@ test "after the next change, it's as if storage had never been full, whatever wa
 
 test "if two tabs changed one town, it keeps the plan that's saved last, and the better award" {
   set_time_limit(120s)
-  (tab, winner) = (open_ready_to_win(), each("first", "second"))
+  (tab, winner) = (open_with_save(two_winning_plans()), each("first", "second"))
   tab.set_storage_full(true)
   if winner == "first" { do_work(tab, :a_win) }
   tab.press_in("Cancel the van from LAD to PAL", "enter")
@@ -298,7 +263,7 @@ test "if two tabs changed one town, it keeps the plan that's saved last, and the
 
 test "in a town that a tab has left, its unsaved plan gives way to another tab's, but not its award" {
   set_time_limit(120s)
-  tab = open_ready_to_win()
+  tab = open_with_save(two_winning_plans())
   tab.set_storage_full(true)
   do_work(tab, :a_win)
   do_work(tab, :a_van)
@@ -314,11 +279,11 @@ test "in a town that a tab has left, its unsaved plan gives way to another tab's
 
 test "erasing the journal starts every town afresh, unless that makes room for unsaved work" {
   set_time_limit(120s)
-  (tab, was_full) = (open_ready_to_win(), each(false, true))
+  (tab, was_full) = (open_with_save(two_winning_plans()), each(false, true))
   tab.set_storage_full(was_full)
   do_work(tab, :a_win)
   tab.set_storage_full(false)
-  tab.store(:local, "journal", none)
+  store_save(tab, none)
   tab.press("h")
   tab.reload()
   expect windows(tab) == if was_full { ["SAD", "ALL", "PIN"] } else { ["LAD", "PAL", "SIN"] }
@@ -327,9 +292,9 @@ test "erasing the journal starts every town afresh, unless that makes room for u
 
 test "a save that crossed with this tab's win doesn't take the award away" {
   set_time_limit(120s)
-  tab = open_ready_to_win()
+  tab = open_with_save(two_winning_plans())
   do_work(tab, :a_win)
-  tab.store(:local, "journal", other_tabs_work, is_heard: each(true, false))
+  store_save(tab, other_tabs_work(), is_heard: each(true, false))
   tab.press("h")
   expect windows(tab) == ["LAD", "AL", "SPIN"] and awards(tab) == ["hamlet-1 grand_loop"]
 }
@@ -348,15 +313,16 @@ test "a tab that couldn't save still hears that another has forgotten the hints"
 }
 
 const started_afresh = "Your saved towns couldn't be read, so the game has started afresh."
-const van_from_nowhere = `{"entries":{"hamlet-1":{"vans":[{"from":-1,"leaver":0,"to":1,"gap":0}]}}}`
+
+fn van_from_nowhere() -> Text {
+  with_negative(save_of([("hamlet-1", SavedTown { vans: [van(0, 0, 1, 0)] })]), "from", 0)
+}
 
 test "the player is told of a save that can't be read, on that visit alone" {
   set_time_limit(120s)
-  tab = open_blank_tab()
-  tab.store(:local, "journal", van_from_nowhere)
-  tab.visit("/")
+  tab = open_with_save(van_from_nowhere())
   expect windows(tab) == ["LAD", "PAL", "SIN"] and tab.is_visible(started_afresh)
-  expect tab.stored(:local, "journal.unread") == van_from_nowhere
+  expect tab.stored(:local, "journal.unread") == van_from_nowhere()
   send(tab, "P, letter 1 of PAL", "SIN into SPIN")
   expect tab.is_visible(started_afresh)
   tab.reload()
@@ -369,15 +335,13 @@ type Spoiling = before | before_and_full | heard | missed
 
 test "however a save is spoiled, its text is kept, and the page says so just if it starts afresh" {
   set_time_limit(120s)
-  (text, spoiling) = (each(van_from_nowhere, `{"entries":`, ""), each(Spoiling.all))
+  (text, spoiling) = (each(van_from_nowhere(), `{"entries":`, ""), each(Spoiling.all))
   is_late = spoiling is :heard | :missed
   tab = open_blank_tab()
-  tab.store(:local, "journal", if is_late { two_winning_plans } else { text })
+  store_save(tab, if is_late { two_winning_plans() } else { text })
   tab.set_storage_full(spoiling == :before_and_full)
   tab.visit("/")
-  if is_late {
-    tab.store(:local, "journal", text, is_heard: spoiling == :heard)
-  }
+  if is_late { store_save(tab, text, is_heard: spoiling == :heard) }
 
   tab.set_storage_full(false)
   tab.press("h")

@@ -1,9 +1,11 @@
 // Hints that build on the player's plan, as the player meets them.
-import test_tabs { BrowserTab, css, open_blank_tab, open_tab, wait }
+import test_tabs { BrowserTab, css, open_tab, wait }
+import ./helpers { van }
 import ./playing {
   advice, check, marks, plan_a_win, ring_and_wait, send, send_s_to_tilt, send_t_to_sold,
   send_to_gap, signs, turn_pal_into_all, windows,
 }
+import ./saves { SavedTown, open_with_save, save_of }
 
 with test_tabs
 
@@ -63,10 +65,8 @@ test "a van leaves the dreams alone, and the next hint takes down those that don
 
 test "a save from before Check has the same dreams, and hints go on from them" {
   set_time_limit(120s)
-  tab = open_blank_tab()
-  entry = `{"vans":[],"dreamers":[0,1],"award":"nothing"}`
-  tab.store(:local, "journal", `{"entries":{"city-1":` + entry + `},"last_visited":"city-1"}`)
-  tab.visit("/")
+  town = SavedTown { vans: [], dreamers: [0, 1], award: "nothing" }
+  tab = open_with_save(save_of([("city-1", town)], last_visited: "city-1"))
   expect dreams(tab) == ["TRUST>RUSTY", "ROGUE>ARGUE"]
   expect check(tab) == "This plan can still win, and as a grand loop."
   expect hint(tab) == "In one plan that works, RISE becomes ROSE."
@@ -227,14 +227,16 @@ test "if the plan can win only with a crude word, that word stays secret in ever
 
 // Hint once gave DEAR, EYE and TITS in village-16, and saved them like this.
 fn open_with_crude_dream() -> BrowserTab {
-  entry = `{"vans":[{"from":0,"leaver":0,"to":1,"gap":0}],"dreamers":[1,0,2],"dream_vans":[`
-    + `{"from":0,"leaver":0,"to":1,"gap":0},{"from":1,"leaver":3,"to":3,"gap":3},`
-    + `{"from":3,"leaver":1,"to":0,"gap":0},{"from":2,"leaver":2,"to":4,"gap":2},`
-    + `{"from":4,"leaver":0,"to":2,"gap":4}],"award":"nothing"}`
-  tab = open_blank_tab()
-  tab.store(:local, "journal", `{"entries":{"village-16":` + entry + `}}`)
-  tab.visit("/?town=village-16")
-  tab
+  town = SavedTown {
+    vans: [van(0, 0, 1, 0)],
+    dreamers: [1, 0, 2],
+    dream_vans: [
+      van(0, 0, 1, 0), van(1, 3, 3, 3), van(3, 1, 0, 0), van(2, 2, 4, 2), van(4, 0, 2, 4),
+    ],
+    award: "nothing",
+  }
+
+  open_with_save(save_of([("village-16", town)]), address: "/?town=village-16")
 }
 
 test "a crude dream in an older save is secret, until the next hint takes it down" {

@@ -2,6 +2,7 @@ import json
 import ./dictionary { spelled }
 import ./helpers { plan_of, van }
 import ./places { first_place }
+import ./saves { SavedTown, save_of }
 
 test "separate loops light a town, and one loop does better" {
   swap = [van(0, 0, 1, 0), van(1, 0, 0, 0)]
@@ -108,6 +109,6 @@ test "an empty town in an older save counts as cleared, and a missing one doesn'
   played.record_plan(today)
   played.record_dreams(today, own_move([1]).dreams(today.town))
   expect restored(Journal(), played) == played
-  older = json.decode<Journal>(`{"entries":{"hamlet-1":{"vans":[],"dreamers":[]}}}`)
+  older = json.decode<Journal>(save_of([("hamlet-1", SavedTown { vans: [], dreamers: [] })]))
   expect restored(older, played) == older
 }

@@ -1,9 +1,9 @@
-import json
 import test_tabs { BrowserTab, css, open_blank_tab, open_tab, wait }
 import ./helpers { van }
 import ./places { Place }
 import ./plan { Van }
 import ./playing { advice, ring, send, send_first_letters_round_city, send_to_gap, windows }
+import ./saves { SavedTown, every_city_house, save_of, store_save }
 import ./town { Town }
 
 with test_tabs
@@ -84,7 +84,7 @@ test "held sideways, two rows of a city, the advice and every button stay in sig
   solution = Town(city).solution.vans
   vans = each(solution, solution.map(van => Van { ..van, gap: 0 }))
   tab = open_sideways("city-1", 844, 390)
-  tab.store(:local, "journal", `{"entries":{"city-1":{"vans":` + json.encode(vans) + `}}}`)
+  store_save(tab, save_of([("city-1", SavedTown { vans })]))
   expect_room_to_play(tab, 844, 390)
   tab.click("Hint")
   wait(500ms)
@@ -133,8 +133,8 @@ test "with marks and a hint, a phone shows the whole answer and has room for eve
 test "held sideways, Hint's longest sentence still leaves two rows of a city in sight" {
   set_time_limit(120s)
   tab = open_sideways("city-1", 844, 390)
-  entry = `{"vans":[{"from":3,"leaver":0,"to":4,"gap":0}],"dreamers":[0,1,2,3,4,5,6,7,8,9,10]}`
-  tab.store(:local, "journal", `{"entries":{"city-1":` + entry + `}}`)
+  town = SavedTown { vans: [van(3, 0, 4, 0)], dreamers: every_city_house }
+  store_save(tab, save_of([("city-1", town)]))
   tab.click("Hint")
   expect advice(tab).ends_with("Some earlier dreams no longer fit.")
   expect_room_to_play(tab, 844, 390)
@@ -186,7 +186,7 @@ test "upright, an unreadable save's message and three more clear the tallest des
   (width, height) = each((320, 568), (390, 800), (768, 1024))
   tab = open_blank_tab()
   tab.resize(width, height)
-  tab.store(:local, "journal", "spoiled")
+  store_save(tab, "spoiled")
   tab.visit("/?town=city-1")
   wait(500ms)
   expect_messages_in_the_clear(tab, 1, width, height)
@@ -215,13 +215,12 @@ fn open_scene(scene: Scene, has_touch_screen: Bool) -> BrowserTab {
     :won_city | :won_borough => solution
   }
 
-  dreamers = if scene is :longest_hint | :marks { "[0,1,2,3,4,5,6,7,8,9,10]" } else { "[]" }
-  entry = `{"vans":` + json.encode(vans) + `,"dreamers":` + dreamers + `}`
-  journal = `{"entries":{"` + place.code() + `":` + entry + `}}`
+  dreamers: List<Int> = if scene is :longest_hint | :marks { every_city_house } else { [] }
+  journal = save_of([(place.code(), SavedTown { vans, dreamers })])
   tab = open_blank_tab()
   if has_touch_screen { tab.add_touch_screen() }
   tab.set_reduced_motion(true)
-  tab.store(:local, "journal", if scene == :messages { "spoiled" } else { journal })
+  store_save(tab, if scene == :messages { "spoiled" } else { journal })
 
   // Unmute is wider than Mute.
   tab.store(:local, "sound", "false")

@@ -2,6 +2,7 @@
 import random
 import test_tabs { BrowserTab, css, open_blank_tab, open_tab }
 import ./playing { plan_a_win, ring_and_wait, send, windows }
+import ./saves { store_save, stored_save, with_negative }
 
 with test_tabs
 
@@ -10,8 +11,7 @@ const started_afresh = "Your saved towns couldn't be read, so the game has start
 fn dreams(tab: BrowserTab) -> List<Text> { tab.texts(css(".dream")) }
 
 fn spoil(tab: BrowserTab, is_heard: Bool) {
-  text = tab.stored(:local, "journal") else panic("no journal is saved")
-  tab.store(:local, "journal", text.replace(`"from":1`, `"from":-1`), is_heard: is_heard)
+  store_save(tab, with_negative(stored_save(tab), "from", 1), is_heard: is_heard)
 }
 
 test "a tab keeps its town when a second starts afresh, saves it again, and still hears Clear" {
@@ -68,7 +68,7 @@ fn carry_out(tab: BrowserTab, deed: Deed, house: Int) {
     :forget => if tab.is_visible("Forget hints") { tab.press_in("Forget hints", "enter") }
     :reload => tab.reload()
     :spoil | :spoil_and_reload => {
-      tab.store(:local, "journal", "spoiled", is_heard: house > 0)
+      store_save(tab, "spoiled", is_heard: house > 0)
       if deed == :spoil_and_reload { tab.reload() }
     }
   }

@@ -1,9 +1,10 @@
-import test_tabs { css, open_blank_tab }
+import test_tabs { css }
 import ./convoys { is_grand_loop }
 import ./dictionary { spelled }
 import ./dreams { Dreams }
 import ./nightfall { evening_word }
 import ./places { Scale }
+import ./saves { SavedTown, every_city_house, open_with_save, save_of }
 
 test "every town can be won by a grand loop, with everyday words that all differ" {
   set_time_limit(120s)
@@ -48,10 +49,8 @@ test "every place keeps its name, its words and its hints" {
 test "the page shows the published words and hints, in the last town of each size" with test_tabs {
   line = published_towns.lines()[each(59, 119, 179, 239)]
   code = line.cut(' ').0
-  tab = open_blank_tab()
-  all_hints = `{"dreamers":[0,1,2,3,4,5,6,7,8,9,10]}`
-  tab.store(:local, "journal", `{"entries":{"` + code + `":` + all_hints + `}}`)
-  tab.visit("/?town={code}")
+  save = save_of([(code, SavedTown { dreamers: every_city_house })])
+  tab = open_with_save(save, address: "/?town={code}")
 
   (words, hints) = (tab.texts(css(".morning-word")), tab.texts(css(".dream")))
   moves = List.filled_by(words.size, house => "{words[house]}>{hints[house]}")
