@@ -21,6 +21,8 @@ pub fn signs(tab: BrowserTab) -> List<Text> {
   )
 }
 
+pub fn dreams(tab: BrowserTab) -> List<Text> { tab.texts(css(".dream")) }
+
 pub fn is_holding(tab: BrowserTab) -> Bool { tab.count(css(".gap")) > 0 }
 
 pub fn advice(tab: BrowserTab) -> Text { tab.texts(css(".advice")).join("") }
@@ -48,6 +50,11 @@ pub fn ring(tab: BrowserTab) {
 pub fn ring_and_wait(tab: BrowserTab) {
   ring(tab)
   wait(5s)
+}
+
+pub fn ring_and_return_to_morning(tab: BrowserTab) {
+  ring_and_wait(tab)
+  tab.click("Back to morning")
 }
 
 pub fn check(tab: BrowserTab) -> Text {

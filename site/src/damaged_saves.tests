@@ -1,14 +1,80 @@
-// What the tabs that are open keep, when the save is damaged and another tab starts afresh.
+// Saves that break the rules or can't be read, and what the tabs that are already open keep.
 import random
-import test_tabs { BrowserTab, css, open_blank_tab, open_tab }
-import ./playing { plan_a_win, ring_and_wait, send, windows }
-import ./saves { store_save, stored_save, with_negative }
+import test_tabs { BrowserTab, css, open_blank_tab, open_tab, wait }
+import ./helpers { van }
+import ./playing { dreams, plan_a_win, ring_and_wait, send, windows }
+import ./saves {
+  SavedTown, awards, open_with_save, save_of, store_save, stored_save, two_winning_plans,
+  with_negative,
+}
 
 with test_tabs
 
 const started_afresh = "Your saved towns couldn't be read, so the game has started afresh."
 
-fn dreams(tab: BrowserTab) -> List<Text> { tab.texts(css(".dream")) }
+test "saved vans that break the rules are left out" {
+  vans = [van(0, 0, 2, 0), van(1, 0, 2, 1), van(2, 7, 9, 0)].list()
+  tab = open_with_save(save_of([("hamlet-1", SavedTown { vans })]))
+  expect windows(tab) == ["LAD", "AL", "SPIN"]
+}
+
+test "a save that can't be read is set aside whole, and the game starts afresh" {
+  whole = save_of([
+    ("hamlet-2", SavedTown { award: "grand_loop" }),
+    ("hamlet-1", SavedTown { vans: [van(0, 0, 1, 0)] }),
+  ])
+  damaged = with_negative(whole, "leaver", 0)
+  tab = open_with_save(damaged)
+  expect windows(tab) == ["LAD", "PAL", "SIN"] and awards(tab).is_empty()
+  expect tab.stored(:local, "journal.unread") == damaged
+}
+
+fn van_from_nowhere() -> Text {
+  with_negative(save_of([("hamlet-1", SavedTown { vans: [van(0, 0, 1, 0)] })]), "from", 0)
+}
+
+test "the player is told of a save that can't be read, on that visit alone" {
+  set_time_limit(120s)
+  tab = open_with_save(van_from_nowhere())
+  expect windows(tab) == ["LAD", "PAL", "SIN"] and tab.is_visible(started_afresh)
+  expect tab.stored(:local, "journal.unread") == van_from_nowhere()
+  send(tab, "P, letter 1 of PAL", "SIN into SPIN")
+  expect tab.is_visible(started_afresh)
+  tab.reload()
+  expect windows(tab) == ["LAD", "AL", "SPIN"] and not tab.is_visible(started_afresh)
+  expect not open_tab("/", browser: "new").is_visible(started_afresh)
+}
+
+// The text is there when the page opens, with or without room to set it aside, or it comes later.
+type Spoiling = before | before_and_full | heard | missed
+
+test "however a save is spoiled, its text is kept, and the page says so just if it starts afresh" {
+  set_time_limit(120s)
+  (text, spoiling) = (each(van_from_nowhere(), `{"entries":`, ""), each(Spoiling.all))
+  is_late = spoiling is :heard | :missed
+  tab = open_blank_tab()
+  store_save(tab, if is_late { two_winning_plans() } else { text })
+  tab.set_storage_full(spoiling == :before_and_full)
+  tab.visit("/")
+  if is_late { store_save(tab, text, is_heard: spoiling == :heard) }
+
+  tab.set_storage_full(false)
+  tab.press("h")
+  wait(1m)
+  expect tab.stored(:local, "journal.unread") == text
+
+  // A tab that was already open still has the towns, and saves them again.
+  if is_late {
+    expect windows(tab) == ["SAD", "ALL", "PIN"] and not tab.is_visible(started_afresh)
+    return
+  }
+
+  expect windows(tab) == ["LAD", "PAL", "SIN"]
+  expect tab.count(css(".toast"), showing: started_afresh) == 1
+  tab.click("Dismiss")
+  tab.press("h")
+  expect not tab.is_visible(started_afresh)
+}
 
 fn spoil(tab: BrowserTab, is_heard: Bool) {
   store_save(tab, with_negative(stored_save(tab), "from", 1), is_heard: is_heard)
