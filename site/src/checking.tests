@@ -3,8 +3,9 @@ import test_tabs { BrowserTab, css, open_tab, role, wait }
 import ./helpers { van }
 import ./plan { Van }
 import ./playing {
-  advice, check, is_holding, plan_a_win, ring_and_wait, send, send_s_to_tilt, send_t_to_sold,
-  send_to_gap, marks, send_first_letters_round_city, windows,
+  advice, cancel_the_s, check, is_holding, marks, open_with_silt_and_told, plan_a_win,
+  ring_and_wait, send, send_first_letters_round_city, send_s_to_tilt, send_t_to_sold, send_to_gap,
+  windows,
 }
 import ./saves { SavedTown, save_of, store_save }
 
@@ -12,16 +13,8 @@ with test_tabs
 
 const grand = "This plan can still win, and as a grand loop."
 const not_grand = "This plan can still win, but not as a grand loop."
-const cancel_the_s = "This plan can't win. Cancel the S from SOLD."
 const cancel_the_t = "This plan can't win. Cancel the T from TILT."
 const loop_is_closed = "That loop is closed. Start another among the houses that are left."
-
-fn open_with_silt_and_told() -> BrowserTab {
-  tab = open_tab("/?town=village-3")
-  send_t_to_sold(tab)
-  send_s_to_tilt(tab)
-  tab
-}
 
 test "SILT and TOLD can't win, and the van that was booked later is the one to cancel" {
   set_time_limit(120s)
@@ -173,56 +166,4 @@ test "Cancel marked cancels nothing if another tab has changed the plan unheard"
   save_unheard(tab, [van(0, 2, 2, 0), van(1, 0, 0, 0)])
   tab.click("Cancel marked")
   expect tab.texts(css(".van")) == ["D", "P"] and marks(tab) == "" and tab.is_disabled("Undo")
-}
-
-type Nudge = mouse | finger | clicks | keyboard
-
-// This picks up the T of TOLD, and puts it back where it shows.
-fn nudge_the_t(tab: BrowserTab, nudge: Nudge) {
-  (letter, front) =
-    ("T, letter 1 of TILT", css(".house[aria-label='SOLD'] .gap:nth-child(1 of .gap)"))
-  (box, page) = (tab.bounding_box(letter), tab.bounding_box(css("main")))
-  (x, y) = (box.x + box.width / 2.0 - page.x, box.y + box.height / 2.0 - page.y)
-  match nudge {
-    :mouse => {
-      tab.point_at(css("main"), x, y)
-      tab.pointer_down()
-      tab.point_at(css("main"), x + 8.0, y)
-    }
-    :finger => {
-      tab.finger_down(css("main"), x, y)
-      wait(600ms)
-      tab.finger_move(css("main"), x + 8.0, y)
-    }
-    :clicks => {
-      tab.click(letter)
-      tab.hover(front)
-    }
-    :keyboard => {
-      tab.press_in(letter, "enter")
-      tab.focus(front)
-    }
-  }
-
-  // The preview changes nothing either.
-  expect is_holding(tab) and tab.texts(css(".van")) == ["T", "S"]
-  match nudge {
-    :mouse => tab.pointer_up()
-    :finger => tab.finger_up()
-    :clicks => tab.click(front)
-    :keyboard => tab.press("enter")
-  }
-
-  expect not is_holding(tab)
-}
-
-test "a letter that's put back where it shows changes neither the answer, nor Undo, nor its place" {
-  set_time_limit(120s)
-  (nudge, taking_back) = (each(Nudge.all), each("Undo", "Cancel the van from SOLD to TILT, marked"))
-  tab = open_with_silt_and_told()
-  expect check(tab) == cancel_the_s
-  nudge_the_t(tab, nudge)
-  expect advice(tab) == cancel_the_s and marks(tab) == "S" and check(tab) == cancel_the_s
-  tab.click(taking_back)
-  expect windows(tab).has("ILT") and windows(tab).has("TSOLD")
 }

@@ -3,7 +3,7 @@ import test_tabs { BrowserTab, css, open_blank_tab, open_tab }
 import ./helpers { van }
 import ./journal { Journal }
 import ./playing {
-  plan_a_win, ring_and_return_to_morning, ring_and_wait, send, turn_pal_into_all, windows,
+  dreams, plan_a_win, ring_and_return_to_morning, ring_and_wait, send, turn_pal_into_all, windows,
 }
 import ./saves {
   SavedTown, awards, open_with_save, save_of, saved_journal, store_save, stored_save,
@@ -157,5 +157,5 @@ test "a tab that couldn't save still hears that another has forgotten the hints"
   other.click("Forget hints")
   expect tab.count(css(".dream")) == 0
   tab.click("Hint")
-  expect other.texts(css(".dream")) == ["SAD"]
+  expect dreams(other) == ["SAD"]
 }

@@ -3,7 +3,7 @@ import ./advice { in_words }
 import ./convoys { is_grand_loop }
 import ./dictionary { spelled }
 import ./every_win { draw_plan, every_win, keeping, small_places }
-import ./helpers { plan_of, unfit_words, van }
+import ./helpers { first_unfit_words, plan_of, unfit_words, van }
 import ./places { Place, Scale, first_place }
 import ./rooms { word_so_far }
 import ./visit { Visit }
@@ -18,7 +18,7 @@ test "a house that has strayed from the town's own move gets a hint before one t
   expect next_dreamer(town, plan, [2, 0, 1]) is none
 }
 
-// This ranks a win as the ticket words it, and higher is better.
+// A slow model of Hint's preferences, in the order that README.md gives them. Higher is better.
 fn rank(win: Plan, town: Town, showing: Dreams) -> (Bool, Int, Int, Bool, Int) {
   words = win.houses().filter_map(house => evening_word(win, house))
   (
@@ -129,7 +129,7 @@ test "a longer list of crude words changes no hint whose win had none of them, e
     win = most_unfit_win(town) else continue
     for booked in win.vans {
       (plan, showing) = (Plan(win.words).with_vans([booked]), Dreams(copy win, win.houses()))
-      earlier = win_avoiding(unfit_words[..21], town, plan, showing) else panic("no win")
+      earlier = win_avoiding(first_unfit_words, town, plan, showing) else panic("no win")
       if is_clean(earlier) { expect hint_for(town, plan, showing)?.dreams.win == earlier }
     }
   }

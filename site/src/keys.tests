@@ -1,5 +1,5 @@
 import test_tabs { BrowserTab, css, open_blank_tab, open_tab, role, wait }
-import ./playing { is_holding, plan_a_win, windows }
+import ./playing { dreams, is_holding, plan_a_win, windows }
 
 with test_tabs
 
@@ -32,7 +32,7 @@ test "the shortcuts do what the rules say" {
   press_all(tab, "enter down enter b")
   expect windows(tab) == ["LAD", "AL", "PSIN"] and tab.count(css("main.morning")) == 1
   press_all(tab, "ctrl+z h")
-  expect windows(tab) == ["LAD", "PAL", "SIN"] and tab.texts(css(".dream")) == ["SAD"]
+  expect windows(tab) == ["LAD", "PAL", "SIN"] and dreams(tab) == ["SAD"]
 }
 
 test "the arrow keys still work once Undo has sent home the letter that had the focus" {
@@ -112,9 +112,9 @@ fn hold(tab: BrowserTab, key: Str, repeats: Int) {
 test "holding H gives one hint, and pressing it again gives the next" {
   tab = open_tab("/?town=city-1")
   hold(tab, "h", 12)
-  expect tab.texts(css(".dream")) == ["RUSTY"] and tab.texts(css(".tint-0 .dream")) == ["RUSTY"]
+  expect dreams(tab) == ["RUSTY"] and tab.texts(css(".tint-0 .dream")) == ["RUSTY"]
   tab.press("h")
-  expect tab.texts(css(".dream")) == ["RUSTY", "ARGUE"]
+  expect dreams(tab) == ["RUSTY", "ARGUE"]
   expect tab.texts(css(".tint-1 .dream")) == ["ARGUE"]
 }
 

@@ -1,5 +1,5 @@
 // Steps and questions for the page's tests. The first town is LAD, PAL and SIN.
-import test_tabs { BrowserTab, css, wait }
+import test_tabs { BrowserTab, css, open_tab, wait }
 
 pub fn send(tab: BrowserTab, letter: Str, destination: Str) {
   tab.click(letter)
@@ -22,6 +22,13 @@ pub fn signs(tab: BrowserTab) -> List<Text> {
 }
 
 pub fn dreams(tab: BrowserTab) -> List<Text> { tab.texts(css(".dream")) }
+
+// Each dream, after the name of its house.
+pub fn dreams_by_house(tab: BrowserTab) -> List<Text> {
+  tab.texts(css(".morning-word")).flat_map(name => {
+    tab.texts(css(".house[aria-label='{name}'] .dream")).map(word => "{name}>{word}")
+  })
+}
 
 pub fn is_holding(tab: BrowserTab) -> Bool { tab.count(css(".gap")) > 0 }
 
@@ -62,10 +69,24 @@ pub fn check(tab: BrowserTab) -> Text {
   advice(tab)
 }
 
+pub fn hint(tab: BrowserTab) -> Text {
+  tab.click("Hint")
+  advice(tab)
+}
+
 // In village-3, these two vans make SILT and TOLD, and leave the other houses no way to win.
 pub fn send_t_to_sold(tab: BrowserTab) { send_to_gap(tab, "T, letter 1 of TILT", "SOLD", 0) }
 
 pub fn send_s_to_tilt(tab: BrowserTab) { send_to_gap(tab, "S, letter 1 of SOLD", "TILT", 0) }
+
+pub fn open_with_silt_and_told() -> BrowserTab {
+  tab = open_tab("/?town=village-3")
+  send_t_to_sold(tab)
+  send_s_to_tilt(tab)
+  tab
+}
+
+pub const cancel_the_s = "This plan can't win. Cancel the S from SOLD."
 
 // This counts the gaps that show, from 0, since two of them can have the same label.
 pub fn send_to_gap(tab: BrowserTab, letter: Str, house: Str, gap: Int) {

@@ -10,7 +10,7 @@ test "a plan may win, or be able to as a grand loop, or only as several loops" {
   expect verdict_on(plan_of("CAT HOT DOG FIN", swap)) == :can_win
 }
 
-// This tries every choice of vans to spare, as the ticket words it.
+// A slow model of Check, which tries every choice of vans to spare.
 fn plain_verdict(plan: Plan, all_wins: [Plan]) -> Verdict {
   finished = keeping(all_wins, plan)
   if not finished.is_empty() {
