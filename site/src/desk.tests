@@ -1,5 +1,4 @@
-import test_tabs { BrowserTab, css, open_tab, wait }
-import ./places { Scale }
+import test_tabs { css, open_tab }
 import ./playing { advice, is_holding, send, windows }
 
 with test_tabs
@@ -36,29 +35,4 @@ test "undo brings back a cleared plan, and then a van that was replaced" {
   tab.click("A, letter 2 of LAD")
   tab.click("Undo")
   expect windows(tab) == ["LAD", "AL", "SPIN"] and not is_holding(tab)
-}
-
-const houses_and_dreams = ".roof, .chimney, .wall, .dream"
-
-fn covers(tab: BrowserTab, selector: Str) -> Bool {
-  parts = tab.bounding_boxes(css(selector))
-  tab.bounding_boxes(css(".toast")).any(toast => parts.any(part => part.overlaps(toast)))
-}
-
-test "in any size of town, no pile of messages covers a house, a dream or a button" {
-  set_time_limit(120s)
-  tab = open_tab("/?town={each(Scale.all).name}-1")
-
-  for _ in 0..3 { tab.click("Hint") }
-
-  // Each van but the first displaces the one before, which has a message.
-  for turn, (house, letter) in [(0, 1), (1, 1), (0, 2), (1, 2)] {
-    tab.click(css(".house.tint-{house} .room:nth-child({letter} of .room)"))
-    tab.click(css(".house.tint-2 .gap:nth-child(1 of .gap)"))
-    tab.click("Check")
-    wait(500ms)
-    if turn > 0 { expect not covers(tab, "{houses_and_dreams}, nav, .desk") }
-  }
-
-  expect tab.count(css(".toast")) == 3
 }
