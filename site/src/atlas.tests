@@ -1,5 +1,5 @@
 import test_tabs { css, open_tab, wait }
-import ./playing { is_holding, plan_a_win, ring, ring_and_wait, send, windows }
+import ./playing { controls, is_holding, plan_a_win, ring, ring_and_wait, send, windows }
 import ./saves { SavedTown, open_with_save, save_of }
 
 with test_tabs
@@ -20,6 +20,21 @@ test "a win leads on to a fresh town, and stays in the atlas" {
   expect tab.is_visible("1, Vowel End, grand loop") and tab.is_visible("2, Serif Green, not begun")
   tab.click("City")
   expect tab.texts(css(".tally")) == ["11 houses each. You’ve lit 0 of 60."]
+}
+
+test "a win leads on only to sizes of town that have one left to light" {
+  set_time_limit(120s)
+  (villages, other_hamlets) = (Scale.village.places(), Scale.hamlet.places()[1..].list())
+  (lit, offered) = each(
+    (villages, "Another hamlet, Back to morning"),
+    (other_hamlets, "On to a village, Back to morning"),
+    (villages + other_hamlets, "Back to morning"),
+  )
+  save = save_of(lit.map(place => (place.code(), SavedTown { award: "lights_on" })))
+  tab = open_with_save(save, address: "/?town=hamlet-1")
+  plan_a_win(tab)
+  ring_and_wait(tab)
+  expect controls(tab).join(", ") == offered
 }
 
 test "a night with a dark house earns nothing" {

@@ -119,6 +119,31 @@ test "it keeps the plan, the hints and the award of a town that it has left, too
   expect second.is_visible("1, Vowel End, grand loop")
 }
 
+// The first tab has planned the win and taken three hints, and the second has started afresh there.
+fn open_beside_a_fresh_start() -> (BrowserTab, BrowserTab) {
+  first = open_tab("/?town=hamlet-1")
+  plan_a_win(first)
+  for _ in 0..3 { first.click("Hint") }
+  spoil(first, true)
+  second = open_tab("/?town=hamlet-1")
+  expect windows(second) == ["LAD", "PAL", "SIN"] and dreams(second) == []
+  (first, second)
+}
+
+test "a van in the tab that started afresh replaces the first tab's plan, and not its dreams" {
+  set_time_limit(120s)
+  (first, second) = open_beside_a_fresh_start()
+  send(second, "D, letter 3 of LAD", "SIN into SIND")
+  expect windows(first) == ["LA", "PAL", "SIND"] and dreams(first) == ["SAD", "ALL", "PIN"]
+}
+
+test "a hint in the tab that started afresh replaces the first tab's dreams, and not its plan" {
+  set_time_limit(120s)
+  (first, second) = open_beside_a_fresh_start()
+  second.click("Hint")
+  expect windows(first) == ["SAD", "ALL", "PIN"] and dreams(first) == ["SAD"]
+}
+
 type Deed = book | clear | undo | hint | forget | reload | spoil | spoil_and_reload
 
 // Its keys can be pressed in the simulated browser, which is quicker than clicks in Chromium.

@@ -1,5 +1,7 @@
 import test_tabs { BrowserTab, css, open_tab, wait }
-import ./playing { advice, is_holding, plan_a_win, ring, ring_and_wait, send, signs, windows }
+import ./playing {
+  advice, controls, is_holding, plan_a_win, ring, ring_and_wait, send, send_to_gap, signs, windows,
+}
 
 with test_tabs
 
@@ -47,6 +49,18 @@ test "a house with no word stays dark, and the plan can be mended in the morning
   send(tab, "P, letter 1 of PAL", "SIN into PIN")
   ring_and_wait(tab)
   expect tab.count(css(".lit")) == 3
+}
+
+test "a plan that makes no word at all can be rung, and then only leads back to morning" {
+  set_time_limit(120s)
+  tab = open_tab("/?town=hamlet-1")
+  send_to_gap(tab, "D, letter 3 of LAD", "PAL", 0)
+  send_to_gap(tab, "L, letter 3 of PAL", "SIN", 0)
+  send_to_gap(tab, "N, letter 3 of SIN", "LAD", 0)
+  expect advice(tab) == "NLA isn’t in the town’s dictionary. Try another letter, or another gap."
+  ring_and_wait(tab)
+  expect advice(tab) == "Lights are on in 0 of 3 houses. Still dark: NLA, DPA, LSI."
+  expect controls(tab) == ["Back to morning"]
 }
 
 test "once the bell has rung, the hand is empty and the plan can't change" {

@@ -1,7 +1,7 @@
 // Going from town to town in one tab. For more of saving, see two_tabs.tests, full_storage.tests
 // and damaged_saves.tests.
 import test_tabs { css, open_tab, wait }
-import ./playing { ring, ring_and_wait, send, windows }
+import ./playing { plan_a_win, ring, ring_and_wait, send, windows }
 import ./saves { awards, open_with_save, two_winning_plans }
 
 with test_tabs
@@ -23,6 +23,20 @@ test "each town keeps its own plan, without what was undone" {
   expect windows(tab) == ["MIX", "RUB", "FAT"]
   tab.visit("/?town=hamlet-1")
   expect windows(tab) == ["LAD", "AL", "SPIN"]
+}
+
+test "Back returns to a town's plan, and Undo goes no further than that return" {
+  set_time_limit(120s)
+  tab = open_tab("/?town=hamlet-1")
+  plan_a_win(tab)
+  tab.click("Towns")
+  tab.click("2, Serif Green, not begun")
+  tab.back()
+  expect windows(tab) == ["SAD", "ALL", "PIN"] and tab.is_disabled("Undo")
+  tab.click("Clear")
+  expect windows(tab) == ["LAD", "PAL", "SIN"]
+  tab.click("Undo")
+  expect windows(tab) == ["SAD", "ALL", "PIN"] and tab.is_disabled("Undo")
 }
 
 test "leaving while the vans drive earns nothing, even if the next town's plan would win too" {

@@ -134,5 +134,5 @@ test "holding Ctrl+Z goes on undoing" {
   plan_a_win(tab)
   tab.key_down("ctrl")
   hold(tab, "z", 1)
-  expect windows(tab) == ["LAD", "AL", "SPIN"]
+  expect windows(tab) == ["LAD", "AL", "PSIN"]
 }

@@ -34,9 +34,12 @@ pub fn is_holding(tab: BrowserTab) -> Bool { tab.count(css(".gap")) > 0 }
 
 pub fn advice(tab: BrowserTab) -> Text { tab.texts(css(".advice")).join("") }
 
-// This makes SAD, ALL and PIN.
+// The buttons and links that the desk offers.
+pub fn controls(tab: BrowserTab) -> List<Text> { tab.texts(css(".desk :is(button, a)")) }
+
+// This makes SAD, ALL and PIN, by the steps in README.md.
 pub fn plan_a_win(tab: BrowserTab) {
-  send(tab, "P, letter 1 of PAL", "SIN into SPIN")
+  send(tab, "P, letter 1 of PAL", "SIN into PSIN")
   send(tab, "S, letter 1 of SIN", "LAD into SLAD")
   turn_pal_into_all(tab)
 }

@@ -1,7 +1,8 @@
 // Putting a letter back in the gap where it shows, by mouse, finger and keyboard.
 import test_tabs { BrowserTab, css, open_tab, wait }
 import ./playing {
-  advice, cancel_the_s, check, is_holding, marks, open_with_silt_and_told, send, windows,
+  advice, cancel_the_s, check, is_holding, marks, open_with_silt_and_told, plan_a_win, send,
+  send_to_gap, windows,
 }
 
 with test_tabs
@@ -64,4 +65,18 @@ test "a letter that's put back where it shows changes neither the answer, nor Un
   expect advice(tab) == cancel_the_s and marks(tab) == "S" and check(tab) == cancel_the_s
   tab.click(taking_back)
   expect windows(tab).has("ILT") and windows(tab).has("TSOLD")
+}
+
+test "a letter that goes to the other side of its twin has moved, though the word is the same" {
+  set_time_limit(120s)
+  tab = open_tab("/?town=hamlet-1")
+  plan_a_win(tab)
+  expect check(tab) == "This plan wins. Ring the bell!"
+  send_to_gap(tab, "L, letter 1 of LAD", "PAL", 1)
+  expect windows(tab) == ["SAD", "ALL", "PIN"]
+  expect advice(tab) == "Every house has a new word. Ring the bell!"
+  tab.click("Undo")
+  expect windows(tab) == ["SAD", "ALL", "PIN"]
+  tab.click("Undo")
+  expect windows(tab) == ["SLAD", "AL", "PIN"]
 }

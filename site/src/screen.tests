@@ -19,6 +19,46 @@ test "on a phone, a letter moves by two taps, and the map follows a turn of the 
   expect tab.attribute(css(".van"), "transform") == "translate(742.0 156.0)"
 }
 
+fn top_row(tab: BrowserTab) -> List<Text> {
+  roofs = tab.bounding_boxes(css(".morning-word"))
+  tab.texts(css(".morning-word"))[..roofs.count(roof => roof.y < roofs[0].y + roofs[0].height)]
+    .list()
+}
+
+test "a city has two columns up to 640 pixels wide, unless the phone is held sideways" {
+  set_time_limit(120s)
+  tab = open_tab("/?town=city-1")
+  for (width, height) in [(567, 320), (640, 501)] {
+    tab.resize(width, height)
+    expect top_row(tab) == ["TRUST"]
+    tab.resize(width + 1, height)
+    expect top_row(tab) == ["TRUST", "ROGUE", "RISE", "PLANT"]
+  }
+}
+
+test "the list of chains is below the map, until the window is wide enough to have it beside" {
+  set_time_limit(120s)
+  tab = open_tab("/?town=city-1")
+  for (width, height) in [(900, 501), (960, 500)] {
+    tab.resize(width, height)
+    (map, ledger) = (tab.bounding_box(css(".map")), tab.bounding_box(css(".ledger")))
+    expect ledger.y >= map.y + map.height
+    tab.resize(width + 1, height)
+    (wide_map, side_ledger) = (tab.bounding_box(css(".map")), tab.bounding_box(css(".ledger")))
+    expect side_ledger.x + side_ledger.width <= wide_map.x
+    expect side_ledger.y < wide_map.y + wide_map.height
+  }
+}
+
+test "Rules lists the keys only in a window over 768 pixels wide" {
+  tab = open_tab("/")
+  tab.click("Rules")
+  tab.resize(769, 800)
+  expect tab.is_visible("Playing by keyboard")
+  tab.resize(768, 800)
+  expect not tab.is_visible("Playing by keyboard")
+}
+
 test "a city fits the window's width, and the bell stays in sight" {
   tab = open_tab("/?town=city-1")
   for (width, height) in [(320, 568), (768, 1024), (1366, 650)] {
