@@ -23,7 +23,7 @@ table progress(award: Award, has_vans: Bool) -> Progress {
 pub view Atlas(on.close) {
   var scale = game.place.scale
   live places = @scale.places()
-  live lit_count = @places.count(place => game.saved.is_lit(place))
+  live lit_count = @places.count(place => game.journal.is_lit(place))
 
   <dialog.Dialog class="atlas" aria-label="Towns" on.close={on.close()}>
     <header class="row">
@@ -56,7 +56,7 @@ pub view Atlas(on.close) {
 }
 
 view PlaceLink(place: Place, ...a) {
-  live entry = game.saved.entry(place)
+  live entry = game.journal.entry(place)
   live state = progress(@entry.award, not @entry.vans.is_empty())
 
   <a

@@ -71,9 +71,9 @@ view EveningButtons() {
 }
 
 view NextTowns() {
-  live similar = game.saved.first_unlit(game.place.scale)
+  live similar = game.journal.first_unlit(game.place.scale)
   live larger = if game.place.scale.larger() is some(scale) {
-    game.saved.first_unlit(scale)
+    game.journal.first_unlit(scale)
   } else {
     none
   }

@@ -17,20 +17,20 @@ live writer = storage.slot("journal", Journal())
 var last_stored = @reader.value
 
 // That, and any of this tab's work that's still waiting for room.
-pub var saved = @reader.value
+pub var journal = @reader.value
 
 // This is a var because the first save replaces the text that couldn't be read.
 var has_started_afresh = @reader.is_unreadable
 
 pub var today =
-  @saved.resume(linked_place() else Place.from_code(@saved.last_visited) else first_place)
+  @journal.resume(linked_place() else Place.from_code(@journal.last_visited) else first_place)
 
 pub live place = @today.place
 pub live town = @today.town
 pub live plan = @today.plan
 pub live marked = @today.marked()
 
-pub live dreams = @saved.entry(@place).dreams(@town)
+pub live dreams = @journal.entry(@place).dreams(@town)
 
 // The plan on the map is the one that a reload would bring back, unless a fresh start has lost it.
 tested claim @writer.has_failed
@@ -41,7 +41,7 @@ pub fn linked_place() -> Place? { Place.from_code(try router.query("town")) }
 pub fn open(destination: Place) {
   catch_up()
   save(it => it.record_arrival(destination))
-  if destination != @place { @today = @saved.resume(destination) }
+  if destination != @place { @today = @journal.resume(destination) }
 }
 
 pub fn book(van: Van) { change_plan(it => it.book(van)) }
@@ -97,8 +97,8 @@ fn change_plan(make_change: fn(edit Visit)) {
 
 // This writes the whole journal, so a save that works makes up for any that didn't.
 fn save(record: fn(edit Journal)) {
-  record(edit @saved)
-  @writer.set(@saved)
+  record(edit @journal)
+  @writer.set(@journal)
   if @writer.has_failed { return }
 
   // The reader would otherwise hear of this save only a moment later.
@@ -107,21 +107,21 @@ fn save(record: fn(edit Journal)) {
 }
 
 // Another tab may have saved something that this one hasn't heard of. So this comes before anything
-// that's worked out from `today` or `saved` and then stored.
+// that's worked out from `today` or `journal` and then stored.
 fn catch_up() { @reader.read_again() }
 
 fn follow_storage() {
   if @reader.found is some(found) {
     theirs = restored(found, @last_stored)
-    @saved = merged(@last_stored, @saved, theirs, @place)
+    @journal = merged(@last_stored, @journal, theirs, @place)
     @last_stored = theirs
   } else {
     // The journal was erased. If a save has failed, that may have been to make room.
-    if not @writer.has_failed { @saved = Journal() }
+    if not @writer.has_failed { @journal = Journal() }
     @last_stored = Journal()
   }
 
-  @today.follow_saved(@saved.entry(@place).vans)
+  @today.follow_saved(@journal.entry(@place).vans)
 }
 
 task mention_fresh_start {

@@ -1,4 +1,4 @@
-// What the browser remembers about each town.
+// What the browser remembers about each town. For how tabs share that, see reconciling.stet.
 import json { Json }
 import ./convoys { is_grand_loop, is_one_loop }
 import ./dreams { Dreams }
@@ -7,6 +7,8 @@ import ./places { Place, Scale }
 import ./plan { Plan, Van }
 import ./town { Town }
 import ./visit { Visit }
+
+part reconciling
 
 // These go from worst to best.
 pub type Award = nothing | lights_on | grand_loop
@@ -27,10 +29,6 @@ pub data Entry is Json {
 const blank_entry = Entry { knows_plan: false, knows_hints: false }
 
 pub fn Entry.dreams(self, town: Town) -> Dreams { Dreams.from_saved(town, @dreamers, @dream_vans) }
-
-fn have_same_hints(a: Entry, b: Entry) -> Bool {
-  a.dreamers == b.dreamers and a.dream_vans == b.dream_vans
-}
 
 // Places are saved by their codes.
 pub type Journal { entries: Map<Text, Entry> = Map(), pub readonly last_visited: Text = "" }
@@ -64,6 +62,25 @@ fn Entry.grant(edit self, award: Award) {
 pub fn Journal.entry(self, place: Place) -> Entry { @entry_at(place.code()) }
 
 fn Journal.entry_at(self, code: Str) -> Entry { @entries.get(code) else blank_entry }
+
+pub fn Journal.resume(self, place: Place) -> Visit {
+  claim result.place == place and result.hour == :morning
+
+  // The plan that was recorded for a place is the one that comes back.
+  claim every saved: Plan {
+    if saved.words == result.plan.words and saved.vans == @entry(place).vans {
+      result.plan == saved
+    }
+  }
+
+  Visit(place, @entry(place).vans)
+}
+
+pub fn Journal.is_lit(self, place: Place) -> Bool { @entry(place).award != :nothing }
+
+pub fn Journal.first_unlit(self, scale: Scale) -> Place? {
+  scale.places().first_where(place => not @is_lit(place))
+}
 
 pub spec fn agree_elsewhere(a: Journal, b: Journal, here: Place) -> Bool {
   every other: Place { other == here or a.entry(other) == b.entry(other) }
@@ -137,188 +154,4 @@ pub fn Journal.record_award(edit self, today: Visit) {
 
   if today.hour != :night { return }
   @entries.get_or_insert(today.place.code(), blank_entry).grant(award_for(today.plan))
-}
-
-spec fn hints_in(entry: Entry) -> (List<Size>, List<Van>) { (entry.dreamers, entry.dream_vans) }
-
-spec fn is_fair_merge(
-  base: Entry,
-  ours: Entry,
-  theirs: Entry,
-  is_open: Bool,
-  joined: Entry,
-) -> Bool {
-  // Neither tab loses an award, and none is made up.
-  has_better_award = Int(joined.award) == max(Int(ours.award), Int(theirs.award))
-
-  // A plan that both have changed stays ours in the open town, and is theirs in any other.
-  has_right_plan = match (ours.vans != base.vans, theirs.vans != base.vans) {
-    (false, _) => joined.vans == theirs.vans
-    (true, false) => joined.vans == ours.vans
-    (true, true) => if is_open { joined.vans == ours.vans } else { joined.vans == theirs.vans }
-  }
-
-  // Hints that only one tab has taken or forgotten are that tab's.
-  has_right_hints = (hints_in(ours) != hints_in(base) or hints_in(joined) == hints_in(theirs))
-    and (hints_in(theirs) != hints_in(base) or hints_in(joined) == hints_in(ours))
-
-  // A change is never mistaken for a fresh start, nor a fresh start for a change.
-  knows_what_they_do = joined.knows_plan == (ours.knows_plan or theirs.knows_plan)
-    and joined.knows_hints == (ours.knows_hints or theirs.knows_hints)
-
-  has_better_award and has_right_plan and has_right_hints and knows_what_they_do
-}
-
-// Joins what this tab has to what another has saved. Both began from `base`, so whatever `ours` has
-// changed since then is work that couldn't be saved.
-pub fn merged(base: Journal, ours: Journal, theirs: Journal, open_place: Place) -> Journal {
-  claim every place: Place {
-    is_fair_merge(
-      base.entry(place),
-      ours.entry(place),
-      theirs.entry(place),
-      place == open_place,
-      result.entry(place),
-    )
-  }
-
-  open_code = open_place.code()
-  codes = base.entries.keys() + ours.entries.keys()
-  var joined = copy theirs
-  for at, code in codes {
-    invariant every other: Text {
-      if codes[..at].has(other) {
-        is_fair_merge(
-          base.entry_at(other),
-          ours.entry_at(other),
-          theirs.entry_at(other),
-          other == open_code,
-          joined.entry_at(other),
-        )
-      } else {
-        joined.entry_at(other) == theirs.entry_at(other)
-      }
-    }
-
-    entry = merged_entry(
-      code,
-      base.entry_at(code),
-      ours.entry_at(code),
-      theirs.entry_at(code),
-      code == open_code,
-    )
-    if entry != joined.entry_at(code) { joined.entries[code] = entry }
-  }
-
-  if ours.last_visited != base.last_visited { joined.last_visited = ours.last_visited }
-  joined
-}
-
-fn merged_entry(code: Str, base: Entry, ours: Entry, theirs: Entry, is_open: Bool) -> Entry {
-  claim is_fair_merge(base, ours, theirs, is_open, result)
-
-  var joined = copy theirs
-  joined.grant(ours.award)
-  joined.knows_plan = ours.knows_plan or theirs.knows_plan
-  joined.knows_hints = ours.knows_hints or theirs.knows_hints
-  if ours.vans != base.vans and (is_open or theirs.vans == base.vans) { joined.vans = ours.vans }
-
-  if have_same_hints(ours, base) or have_same_hints(ours, theirs) { return joined }
-  if have_same_hints(theirs, base) {
-    (joined.dreamers, joined.dream_vans) = (ours.dreamers, ours.dream_vans)
-  } else if Place.from_code(code) is some(place) {
-    town = Town(place)
-    dreams = merged_dreams(base.dreams(town), ours.dreams(town), theirs.dreams(town), is_open)
-    (joined.dreamers, joined.dream_vans) = (dreams.houses, dreams.vans_to_save(town))
-  }
-
-  joined
-}
-
-// Where no one win has both tabs' dreams, ours give way just as our plan would.
-fn merged_dreams(base: Dreams, ours: Dreams, theirs: Dreams, is_open: Bool) -> Dreams {
-  added = theirs.since(base) else return theirs
-  win = if is_open { ours.win_with_most_of(added) } else { added.win_with_most_of(ours) }
-  kept = ours.kept_by(win)
-  Dreams(win, kept + added.kept_by(win).filter(house => not kept.has(house)))
-}
-
-spec fn is_restored(found: Entry, earlier: Entry, whole: Entry) -> Bool {
-  plan_source = if earlier.knows_plan and not found.knows_plan { earlier } else { found }
-  hints_source = if earlier.knows_hints and not found.knows_hints { earlier } else { found }
-  (whole.vans, whole.knows_plan) == (plan_source.vans, plan_source.knows_plan)
-    and (hints_in(whole), whole.knows_hints) == (hints_in(hints_source), hints_source.knows_hints)
-    and whole.award == found.award
-}
-
-// Gives the journal that was found in storage, with what it doesn't know from an earlier one.
-pub fn restored(found: Journal, earlier: Journal) -> Journal {
-  claim every place: Place {
-    is_restored(found.entry(place), earlier.entry(place), result.entry(place))
-  }
-
-  var whole = copy found
-  for code, known in earlier.entries {
-    invariant every other: Text {
-      if _rest.has(other) {
-        whole.entry_at(other) == found.entry_at(other)
-      } else {
-        is_restored(found.entry_at(other), earlier.entry_at(other), whole.entry_at(other))
-      }
-    }
-
-    whole.entries.get_or_insert(code, blank_entry).fill_in(known)
-  }
-
-  whole
-}
-
-fn Entry.fill_in(edit self, earlier: Entry) {
-  if earlier.knows_plan and not @knows_plan { (@vans, @knows_plan) = (earlier.vans, true) }
-  if earlier.knows_hints and not @knows_hints {
-    (@dreamers, @dream_vans, @knows_hints) = (earlier.dreamers, earlier.dream_vans, true)
-  }
-}
-
-// A tab that takes in a journal keeps each plan and each set of hints that no player has changed
-// there. Where one has, as by Clear or Forget hints, that reaches a tab with no unsaved work.
-pub proof fn only_a_players_change_reaches_a_tab(
-  base: Journal,
-  ours: Journal,
-  found: Journal,
-  open_place: Place,
-  place: Place,
-) {
-  spec was = base.entry(place)
-  spec mine = ours.entry(place)
-  spec theirs = found.entry(place)
-  claim if restored(found, base) returns whole
-      and merged(base, ours, whole, open_place) returns joined {
-    kept = joined.entry(place)
-    (if was.knows_plan and not theirs.knows_plan { kept.vans == mine.vans })
-      and (if was.knows_hints and not theirs.knows_hints { hints_in(kept) == hints_in(mine) })
-      and (if theirs.knows_plan and mine.vans == was.vans { kept.vans == theirs.vans })
-      and (if theirs.knows_hints and hints_in(mine) == hints_in(was) {
-        hints_in(kept) == hints_in(theirs)
-      })
-  }
-}
-
-pub fn Journal.resume(self, place: Place) -> Visit {
-  claim result.place == place and result.hour == :morning
-
-  // The plan that was recorded for a place is the one that comes back.
-  claim every saved: Plan {
-    if saved.words == result.plan.words and saved.vans == @entry(place).vans {
-      result.plan == saved
-    }
-  }
-
-  Visit(place, @entry(place).vans)
-}
-
-pub fn Journal.is_lit(self, place: Place) -> Bool { @entry(place).award != :nothing }
-
-pub fn Journal.first_unlit(self, scale: Scale) -> Place? {
-  scale.places().first_where(place => not @is_lit(place))
 }

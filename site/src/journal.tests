@@ -41,24 +41,6 @@ test "an award waits for night, stays in its town, and outlasts a worse night" {
   expect not today.is_won() and played.entry(first_place).award == :grand_loop
 }
 
-fn merged_hints(base: List<Size>, ours: List<Size>, theirs: List<Size>) -> List<Size> {
-  merged_entry(
-    "hamlet-1",
-    Entry { dreamers: base },
-    Entry { dreamers: ours },
-    Entry { dreamers: theirs },
-    true,
-  ).dreamers
-}
-
-test "two tabs' hints are joined, without those that either has forgotten" {
-  expect merged_hints([0], [0, 1], [0, 2]) == [0, 1, 2]
-  expect merged_hints([0], [0, 1], [0, 1]) == [0, 1]
-  expect merged_hints([0], [], [0, 2]) == [2]
-  expect merged_hints([0], [0, 1], []) == []
-  expect merged_hints([0], [0, 1], [2]) == [2]
-}
-
 // The first town was built from SAD, ALL and PIN. These vans make AND, ALL and SIP.
 const and_all_sip: List<Van> = [van(2, 2, 0, 2), van(0, 0, 1, 3), van(1, 0, 2, 3)]
 
@@ -83,6 +65,26 @@ test "vans are saved only for dreams that the town's own move doesn't have" {
   expect played.entry(first_place) == Entry { ..other_move([1, 0]), knows_plan: false }
   played.record_dreams(today, other_move([1]).dreams(today.town))
   expect played.entry(first_place) == Entry { ..own_move([1]), knows_plan: false }
+}
+
+// The rest are for reconciling.stet.
+
+fn merged_hints(base: List<Size>, ours: List<Size>, theirs: List<Size>) -> List<Size> {
+  merged_entry(
+    "hamlet-1",
+    Entry { dreamers: base },
+    Entry { dreamers: ours },
+    Entry { dreamers: theirs },
+    true,
+  ).dreamers
+}
+
+test "two tabs' hints are joined, without those that either has forgotten" {
+  expect merged_hints([0], [0, 1], [0, 2]) == [0, 1, 2]
+  expect merged_hints([0], [0, 1], [0, 1]) == [0, 1]
+  expect merged_hints([0], [], [0, 2]) == [2]
+  expect merged_hints([0], [0, 1], []) == []
+  expect merged_hints([0], [0, 1], [2]) == [2]
 }
 
 fn merged_words(base: Entry, ours: Entry, theirs: Entry, is_open: Bool) -> Text {
