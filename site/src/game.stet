@@ -16,7 +16,7 @@ live writer = storage.slot("journal", Journal())
 // What was in storage when this tab last read it, with any towns that a fresh start has left out.
 var last_stored = @reader.value
 
-// That, and any of this tab's work that's still waiting for room.
+// This tab's own journal, which is that and any work that's still waiting for room.
 pub var journal = @reader.value
 
 // This is a var because the first save replaces the text that couldn't be read.
@@ -30,7 +30,7 @@ pub live town = @today.town
 pub live plan = @today.plan
 pub live marked = @today.marked()
 
-pub live dreams = @journal.entry(@place).dreams(@town)
+pub live dreams = @journal.entry(@place).hints.dreams(@town)
 
 // The plan on the map is the one that a reload would bring back, unless a fresh start has lost it.
 tested claim @writer.has_failed

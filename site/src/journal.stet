@@ -14,8 +14,30 @@ part reconciling
 pub type Award = nothing | lights_on | grand_loop
 Award is Json
 
+// What's kept for one town. A journal knows its plan, or its hints, once a player has changed them.
+// That tells a town that has been cleared from one that's empty because the journal has started
+// afresh.
+pub data Entry {
+  vans: List<Van> = [],
+  knows_plan: Bool = false,
+  hints: Hints = Hints {},
+  award: Award = :nothing,
+}
+
 // The dreamers are the houses that have dreams, and the dream vans are the win that those are from.
-pub data Entry is Json {
+pub data Hints { dreamers: List<Size> = [], dream_vans: List<Van> = [], are_known: Bool = false }
+
+const blank_entry = Entry {}
+
+fn Hints.of(dreams: Dreams, town: Town) -> Hints {
+  Hints { dreamers: dreams.houses, dream_vans: dreams.vans_to_save(town), are_known: true }
+}
+
+pub fn Hints.dreams(self, town: Town) -> Dreams { Dreams.from_saved(town, @dreamers, @dream_vans) }
+
+// An entry as it's written in storage. Older saves have neither flag, and a player made whatever
+// they hold, even an empty town. So a flag that's missing is true, though a blank entry's is false.
+data SavedEntry is Json {
   vans: List<Van> = [],
   dreamers: List<Size> = [],
   dream_vans: List<Van> = [],
@@ -24,11 +46,24 @@ pub data Entry is Json {
   knows_hints: Bool = true,
 }
 
-// A journal knows a town's plan or its hints once a player has changed them. That tells a town that
-// has been cleared from one that's empty because the journal has started afresh.
-const blank_entry = Entry { knows_plan: false, knows_hints: false }
+Entry is StandIn {
+  fn stand_in(self) -> SavedEntry {
+    Hints { dreamers, dream_vans, are_known: knows_hints } = @hints
+    SavedEntry {
+      vans: @vans,
+      dreamers,
+      dream_vans,
+      award: @award,
+      knows_plan: @knows_plan,
+      knows_hints,
+    }
+  }
 
-pub fn Entry.dreams(self, town: Town) -> Dreams { Dreams.from_saved(town, @dreamers, @dream_vans) }
+  fn from_stand_in(take saved: SavedEntry) -> Entry? {
+    SavedEntry { vans, dreamers, dream_vans, award, knows_plan, knows_hints } = take saved
+    Entry { vans, knows_plan, hints: Hints { dreamers, dream_vans, are_known: knows_hints }, award }
+  }
+}
 
 // Places are saved by their codes.
 pub type Journal { entries: Map<Text, Entry> = Map(), pub readonly last_visited: Text = "" }
@@ -104,29 +139,24 @@ pub fn Journal.record_plan(edit self, today: Visit) {
 
 pub fn Journal.record_dreams(edit self, today: Visit, dreams: Dreams) {
   spec before = (old self).entry(today.place)
-  claim @entry(today.place) == Entry {
-    ..before,
+  spec hints = Hints {
     dreamers: dreams.houses,
     dream_vans: dreams.vans_to_save(today.town),
-    knows_hints: true,
+    are_known: true,
   }
 
+  claim @entry(today.place) == Entry { ..before, hints }
   claim agree_elsewhere(self, old self, today.place)
 
-  edit entry = @entries.get_or_insert(today.place.code(), blank_entry)
-  (entry.dreamers, entry.dream_vans) = (dreams.houses, dreams.vans_to_save(today.town))
-  entry.knows_hints = true
+  @entries.get_or_insert(today.place.code(), blank_entry).hints = Hints.of(dreams, today.town)
 }
 
 pub fn Journal.forget_hints(edit self, place: Place) {
-  claim @entry(place)
-    == Entry { ..(old self).entry(place), dreamers: [], dream_vans: [], knows_hints: true }
+  spec hints = Hints { dreamers: [], dream_vans: [], are_known: true }
+  claim @entry(place) == Entry { ..(old self).entry(place), hints }
   claim agree_elsewhere(self, old self, place)
 
-  edit entry = @entries.get_or_insert(place.code(), blank_entry)
-  entry.dreamers.clear()
-  entry.dream_vans.clear()
-  entry.knows_hints = true
+  @entries.get_or_insert(place.code(), blank_entry).hints = Hints { are_known: true }
 }
 
 pub fn Journal.record_award(edit self, today: Visit) {

@@ -4,7 +4,9 @@
 // This is a part of journal so that no other module can write an entry, or make up an award.
 part of journal
 
-spec fn hints_in(entry: Entry) -> (List<Size>, List<Van>) { (entry.dreamers, entry.dream_vans) }
+spec fn hints_in(entry: Entry) -> (List<Size>, List<Van>) {
+  (entry.hints.dreamers, entry.hints.dream_vans)
+}
 
 spec fn is_fair_merge(
   base: Entry,
@@ -29,7 +31,7 @@ spec fn is_fair_merge(
 
   // A change is never mistaken for a fresh start, nor a fresh start for a change.
   knows_what_they_do = joined.knows_plan == (ours.knows_plan or theirs.knows_plan)
-    and joined.knows_hints == (ours.knows_hints or theirs.knows_hints)
+    and joined.hints.are_known == (ours.hints.are_known or theirs.hints.are_known)
 
   has_better_award and has_right_plan and has_right_hints and knows_what_they_do
 }
@@ -85,22 +87,23 @@ fn merged_entry(code: Str, base: Entry, ours: Entry, theirs: Entry, is_open: Boo
   var joined = copy theirs
   joined.grant(ours.award)
   joined.knows_plan = ours.knows_plan or theirs.knows_plan
-  joined.knows_hints = ours.knows_hints or theirs.knows_hints
   if ours.vans != base.vans and (is_open or theirs.vans == base.vans) { joined.vans = ours.vans }
-
-  if have_same_hints(ours, base) or have_same_hints(ours, theirs) { return joined }
-  if have_same_hints(theirs, base) {
-    (joined.dreamers, joined.dream_vans) = (ours.dreamers, ours.dream_vans)
-  } else if Place.from_code(code) is some(place) {
-    town = Town(place)
-    dreams = merged_dreams(base.dreams(town), ours.dreams(town), theirs.dreams(town), is_open)
-    (joined.dreamers, joined.dream_vans) = (dreams.houses, dreams.vans_to_save(town))
+  joined.hints = Hints {
+    ..merged_hints(code, base.hints, ours.hints, theirs.hints, is_open),
+    are_known: ours.hints.are_known or theirs.hints.are_known,
   }
 
   joined
 }
 
-fn have_same_hints(a: Entry, b: Entry) -> Bool {
+fn merged_hints(code: Str, base: Hints, ours: Hints, theirs: Hints, is_open: Bool) -> Hints {
+  if have_same_dreams(ours, base) or have_same_dreams(ours, theirs) { return theirs }
+  if have_same_dreams(theirs, base) { return ours }
+  town = Town(Place.from_code(code) else return theirs)
+  Hints.of(merged_dreams(base.dreams(town), ours.dreams(town), theirs.dreams(town), is_open), town)
+}
+
+fn have_same_dreams(a: Hints, b: Hints) -> Bool {
   a.dreamers == b.dreamers and a.dream_vans == b.dream_vans
 }
 
@@ -114,9 +117,10 @@ fn merged_dreams(base: Dreams, ours: Dreams, theirs: Dreams, is_open: Bool) -> D
 
 spec fn is_restored(found: Entry, earlier: Entry, whole: Entry) -> Bool {
   plan_source = if earlier.knows_plan and not found.knows_plan { earlier } else { found }
-  hints_source = if earlier.knows_hints and not found.knows_hints { earlier } else { found }
+  hints_source = if earlier.hints.are_known and not found.hints.are_known { earlier } else { found }
   (whole.vans, whole.knows_plan) == (plan_source.vans, plan_source.knows_plan)
-    and (hints_in(whole), whole.knows_hints) == (hints_in(hints_source), hints_source.knows_hints)
+    and (hints_in(whole), whole.hints.are_known)
+      == (hints_in(hints_source), hints_source.hints.are_known)
     and whole.award == found.award
 }
 
@@ -144,9 +148,7 @@ pub fn restored(found: Journal, earlier: Journal) -> Journal {
 
 fn Entry.fill_in(edit self, earlier: Entry) {
   if earlier.knows_plan and not @knows_plan { (@vans, @knows_plan) = (earlier.vans, true) }
-  if earlier.knows_hints and not @knows_hints {
-    (@dreamers, @dream_vans, @knows_hints) = (earlier.dreamers, earlier.dream_vans, true)
-  }
+  if earlier.hints.are_known and not @hints.are_known { @hints = earlier.hints }
 }
 
 // A tab that takes in a journal keeps each plan and each set of hints that no player has changed
@@ -165,9 +167,11 @@ pub proof fn only_a_players_change_reaches_a_tab(
       and merged(base, ours, whole, open_place) returns joined {
     kept = joined.entry(place)
     (if was.knows_plan and not theirs.knows_plan { kept.vans == mine.vans })
-      and (if was.knows_hints and not theirs.knows_hints { hints_in(kept) == hints_in(mine) })
+      and (if was.hints.are_known and not theirs.hints.are_known {
+        hints_in(kept) == hints_in(mine)
+      })
       and (if theirs.knows_plan and mine.vans == was.vans { kept.vans == theirs.vans })
-      and (if theirs.knows_hints and hints_in(mine) == hints_in(was) {
+      and (if theirs.hints.are_known and hints_in(mine) == hints_in(was) {
         hints_in(kept) == hints_in(theirs)
       })
   }
