@@ -2,7 +2,8 @@
 import ./game
 import ./streets { Streets }
 
-// A phone that's held sideways keeps the wide layout, since it has no height for the narrow one.
+// This is NARROW in layouts.css, and a test keeps the two alike. It leaves out a phone that's held
+// sideways, which has no height for a town in two columns.
 const narrow_screen = "(width < 568px), (width <= 640px) and (height > 500px)"
 
 var is_narrow = Window.matches_media(narrow_screen)

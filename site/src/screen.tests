@@ -19,6 +19,12 @@ test "on a phone, a letter moves by two taps, and the map follows a turn of the 
   expect tab.attribute(css(".van"), "transform") == "translate(742.0 156.0)"
 }
 
+const layouts_sheet: Str = embed "../layouts.css"
+
+test "the streets are narrow in the same windows as the style sheet is" {
+  expect layouts_sheet.contains("@media {narrow_screen} \{")
+}
+
 fn top_row(tab: BrowserTab) -> List<Text> {
   roofs = tab.bounding_boxes(css(".morning-word"))
   tab.texts(css(".morning-word"))[..roofs.count(roof => roof.y < roofs[0].y + roofs[0].height)]
