@@ -5,13 +5,14 @@ import ./nightfall {
   evening_word, has_moved_well, outlook, wins, word_by_now, words_keep_their_sizes,
 }
 import ./plan { Plan, Van }
-import ./search { appraise, best_win, can_win, is_win_for, true_score }
+import ./search { appraise, best_win, can_win, is_win_for, most_houses, true_score }
 import ./town { Town }
 
 part proofs/hints
 
-// The dreams that show after a hint. There's no `house` if each had its dream already.
-pub data Hint { dreams: Dreams, house: Size? }
+// The dreams that show after a hint. There's no `house` if each had its dream already. A hint ousts
+// the earlier dreams that its win doesn't keep.
+pub data Hint { dreams: Dreams, house: Size?, ousts_others: Bool }
 
 spec fn has_no_crude_word(win: Plan) -> Bool {
   every house in 0..win.words.size {
@@ -29,7 +30,7 @@ pub fn hint_for(town: Town, plan: Plan, showing: Dreams) -> Hint? {
   claim if result is some(hint) { is_win_for(hint.dreams.win, plan) }
 
   // A dream that stays up keeps its word, and the new one is for a house that's left with none.
-  claim if result is some(Hint { dreams, house: hinted }) {
+  claim if result is some(Hint { dreams, house: hinted, .. }) {
     (every house in dreams.houses { house == hinted or showing.over(house) == dreams.over(house) })
       and match hinted {
         some(house) => dreams.houses.has(house) and showing.over(house) != dreams.over(house)
@@ -53,51 +54,54 @@ pub fn hint_for(town: Town, plan: Plan, showing: Dreams) -> Hint? {
 
   win = try win_to_hint_at(town, plan, showing)
   kept = showing.kept_by(win)
-  house = next_dreamer(town, plan, kept) else return Hint { dreams: Dreams(win, kept), house: none }
+  ousts_others = kept != showing.houses
+  house = next_dreamer(town, plan, kept)
+    else return Hint { dreams: Dreams(win, kept), house: none, ousts_others }
+
   prove has_moved_well(win, house)
   prove evening_word(win, house) is not none
-  Hint { dreams: Dreams(win, kept + [house]), house }
+  Hint { dreams: Dreams(win, kept + [house]), house, ousts_others }
 }
 
-// A win with no crude word comes first. If there's none, it makes no odds how many a win has.
+// One search won't do. A score that puts clean wins first also prefers fewer crude words to more,
+// and where the vans leave no clean win, that would take down dreams for nothing.
 fn win_to_hint_at(town: Town, plan: Plan, showing: Dreams) -> Plan? {
   favorite = try favorite_win(town, plan, showing)
   if is_clean(favorite) { return favorite }
-  cleanest = try cleanest_win(town, plan, showing)
-  if is_clean(cleanest) { cleanest } else { favorite }
-}
+  clean = best_clean_win(plan, (van, word) => {
+    Size(not is_crude(word)) * worth_of_a_clean_word + worth_of_word(word, van.to, town, showing)
+  })
 
-fn is_clean(win: Plan) -> Bool {
-  claim result == has_no_crude_word(win)
-
-  not win.houses().any(house => evening_word(win, house) is some(word) and is_crude(word))
+  clean else favorite
 }
 
 fn favorite_win(town: Town, plan: Plan, showing: Dreams) -> Plan? {
   best_win(plan, worth_of_a_grand_loop, (van, word) => worth_of_word(word, van.to, town, showing))
 }
 
-fn cleanest_win(town: Town, plan: Plan, showing: Dreams) -> Plan? {
-  win_with_fewest_crude(plan, (van, word) => {
-    Size(not is_crude(word)) * worth_of_a_clean_word + worth_of_word(word, van.to, town, showing)
-  })
-}
-
-fn win_with_fewest_crude(plan: Plan, worth: fn(Van, [Letter]) -> Size) -> Plan? {
+// This takes `worth` as a parameter so that its proof can name the very closure that's searched by.
+fn best_clean_win(plan: Plan, worth: fn(Van, [Letter]) -> Size) -> Plan? {
   proved require puts_clean_first(worth)
-  require plan.words.size <= 16
+  require plan.words.size <= most_houses
 
-  claim if result is some(win) { is_win_for(win, plan) }
-  claim every other: Plan {
-    if is_win_for(other, plan) {
-      result is some(win) and (has_no_crude_word(win) or not has_no_crude_word(other))
-    }
+  claim if result is some(win) { is_win_for(win, plan) and has_no_crude_word(win) }
+  claim (result is not none) == can_win_cleanly(plan)
+
+  best = try best_win(plan, worth_of_a_grand_loop, worth)
+  proof only_clean_wins_score_in_full(best, worth)
+  prove every other: Plan {
+    if is_win_for(other, plan) and has_no_crude_word(other) { has_no_crude_word(best) }
   } by {
     only_clean_wins_score_in_full(other, worth)
-    if result is some(win) { only_clean_wins_score_in_full(win, worth) }
   }
 
-  best_win(plan, worth_of_a_grand_loop, worth)
+  if is_clean(best) { best } else { none }
+}
+
+fn is_clean(win: Plan) -> Bool {
+  claim result == has_no_crude_word(win)
+
+  not win.houses().any(house => evening_word(win, house) is some(word) and is_crude(word))
 }
 
 // Each of these outweighs all that a town can score from those below it.

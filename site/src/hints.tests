@@ -65,6 +65,7 @@ test "a hint is from the best of all the wins that keep the plan, and keeps just
     expect plan.vans.all(booked => win.vans.has(booked))
     expect rank(win, town, showing) == candidates.map(it => rank(it, town, showing)).max()
     kept = showing.houses.filter(house => showing.over(house) == evening_word(win, house))
+    expect hint.ousts_others == showing.houses.any(house => not kept.has(house))
     expect hint.house == next_dreamer(town, plan, kept)
     expect hint.dreams.houses == if hint.house is some(house) { kept + [house] } else { kept }
   }

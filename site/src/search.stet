@@ -90,15 +90,18 @@ pub fn best_win(plan: Plan, loop_worth: Size, worth: fn(Van, [Letter]) -> Size) 
   win
 }
 
-// These ranges have room for any town, and let a stage be packed into one small number.
-type House = Int where 0 <= it < 16
+// The most houses that a town can have, since `Houses` has a bit for each.
+pub const most_houses = 16
+
+// These ranges let a stage be packed into one small number.
+type House = Int where 0 <= it < most_houses
 type Position = Int where 0 <= it < 8
 
 // This is a set, with a bit for each house.
 type Houses = u16
 
 fn first_houses(count: Size) -> Houses {
-  require 0 < count <= 16
+  require 0 < count <= most_houses
 
   claim every house: Int { holds(result, house) == (0 <= house < count) }
 
@@ -206,11 +209,13 @@ fn would_displace(van: Van, plan: Plan) -> Bool {
 // `waiting` houses haven't taken a letter in, and the first leaver's is one of them.
 data Stage { waiting: Houses, first: Leaver, last: Leaver }
 
+const most_leavers = most_houses * 8
+
 fn Leaver.number(self) -> Int { @home * 8 + @position }
 
 // Looking stages up by number makes the search three times as fast.
 fn Stage.number(self) -> Int {
-  (Int(@waiting) * 128 + @first.number()) * 128 + @last.number()
+  (Int(@waiting) * most_leavers + @first.number()) * most_leavers + @last.number()
 }
 
 // The most that can be scored from each stage on, or none for a dead end.

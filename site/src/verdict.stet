@@ -3,7 +3,7 @@ import ./convoys { is_grand_loop, is_one_loop }
 import ./dictionary { Letter }
 import ./nightfall { wins, word_by_now }
 import ./plan { Plan, Van }
-import ./search { appraise, best_win, can_win, is_win_for, true_score }
+import ./search { appraise, best_win, can_win, is_win_for, most_houses, true_score }
 
 part proofs/verdict
 
@@ -84,7 +84,7 @@ fn win_sparing_most(plan: Plan, worth: fn(Van, [Letter]) -> Size) -> Plan {
     every word: List<Letter> { is_worth_of_sparing(appraise(worth, van, word), van, plan) }
   }
 
-  require plan.words.size <= 16
+  require plan.words.size <= most_houses
 
   claim result.words == plan.words and wins(result)
   claim every other: Plan {
@@ -100,7 +100,7 @@ fn win_sparing_most(plan: Plan, worth: fn(Van, [Letter]) -> Size) -> Plan {
 }
 
 const worth_of_a_van = 1 << 20
-const worth_of_being_first = 1 << 15
+const worth_of_being_first = 1 << (most_houses - 1)
 
 // One more van outweighs any order of booking, and in that order each outweighs all that follow.
 fn worths_of_sparing(plan: Plan) -> Map<Van, Size> {

@@ -135,7 +135,7 @@ pub fn Visit.ask_for_hint(edit self, showing: Dreams) -> Dreams? {
   }
 
   word = hint.dreams.over(house) else panic("a hint gives its house a dream")
-  @answer = :new_dream(house, word, hint.dreams.houses.size <= showing.houses.size)
+  @answer = :new_dream(house, word, hint.ousts_others)
   hint.dreams
 }
 

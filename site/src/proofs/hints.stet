@@ -28,7 +28,7 @@ proof fn has_a_van_for_each_house(win: Plan) {
 }
 
 proof fn only_clean_wins_score_in_full(win: Plan, worth: fn(Van, [Letter]) -> Size) {
-  require wins(win), win.words.size <= 16, puts_clean_first(worth)
+  require wins(win), win.words.size <= most_houses, puts_clean_first(worth)
 
   spec in_full = win.words.size * worth_of_a_clean_word
   claim has_no_crude_word(win) == (true_score(win, worth_of_a_grand_loop, worth) >= in_full)

@@ -7,7 +7,7 @@ spec data Rival { win: Plan, worths: List<Int> }
 
 spec fn holds(houses: Houses, house: Int) -> Bool {
   opaque
-  0 <= house < 16 and ((houses >> house) & 1) == 1
+  0 <= house < most_houses and ((houses >> house) & 1) == 1
 }
 
 spec fn leaves(win: Plan, leaver: Leaver) -> Bool {
@@ -49,7 +49,7 @@ spec fn is_offered(search: Search, rival: Rival) -> Bool {
 // The rival has these houses in loops of their own.
 spec fn keeps_within(win: Plan, houses: Houses) -> Bool {
   opaque
-  (every house in 0..16 {
+  (every house in 0..most_houses {
     if holds(houses, house) { house < win.words.size }
   })
     and every van in win.vans {
@@ -66,7 +66,7 @@ spec fn passes(win: Plan, stage: Stage) -> Bool {
     and holds(waiting, first.home)
     and (first.home == 0 or not holds(waiting, 0))
     and (last.home == first.home or not holds(waiting, last.home))
-    and (every house in 0..16 {
+    and (every house in 0..most_houses {
       if holds(waiting, house) { house < win.words.size }
     })
     and every van in win.vans {
@@ -241,7 +241,7 @@ proof fn house_is_offered(
 ) {
   require lists_every_move(search.moves, plan, worth),
     is_win_for(rival.win, plan),
-    house < plan.words.size <= 16
+    house < plan.words.size <= most_houses
   require every van in rival.win.vans {
     worth_at(rival, van.to) == appraise(worth, van, word_by_now(rival.win, van.to))
   }
@@ -269,7 +269,7 @@ proof fn is_a_rival(
 ) {
   require lists_every_move(search.moves, plan, worth),
     is_win_for(win, plan),
-    0 < plan.words.size <= 16
+    0 < plan.words.size <= most_houses
   require every house: Int { holds(everyone, house) == (0 <= house < plan.words.size) }
 
   spec rival = as_rival(win, worth)

@@ -26,7 +26,7 @@ spec fn is_worth_of_sparing(worth: Int, van: Van, plan: Plan) -> Bool {
 }
 
 proof fn scores_by_vans_spared(win: Plan, plan: Plan, worth: fn(Van, [Letter]) -> Size) {
-  require wins(win), win.words.size <= 16
+  require wins(win), win.words.size <= most_houses
   require every van: Van {
     every word: List<Letter> { is_worth_of_sparing(appraise(worth, van, word), van, plan) }
   }
@@ -36,8 +36,8 @@ proof fn scores_by_vans_spared(win: Plan, plan: Plan, worth: fn(Van, [Letter]) -
 
   shared_vans_count_alike(win, plan)
 
-  // With at most 16 vans, their order of booking can't add up to the worth of one more.
-  pigeonhole_in_range(win.vans, van => van.from, 0, 16)
+  // With so few vans, their order of booking can't add up to the worth of one more.
+  pigeonhole_in_range(win.vans, van => van.from, 0, most_houses)
   prove every van in win.vans {
     is_worth_of_sparing(appraise(worth, van, word_by_now(win, van.to)), van, plan)
   }
