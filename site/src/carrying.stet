@@ -4,9 +4,10 @@ import page
 import extra/sortable/dragging
 import ./game
 import ./hand { Aim }
-import ./rooms { Tenant, gaps_in }
+import ./rooms { gaps_in }
 import ./screen
 import ./streets { Point }
+import ./tenants { Tenant }
 
 // Where the letter is on the map, while it's being dragged.
 pub var position: Point? = none

@@ -3,8 +3,8 @@ import widgets/toasts
 import ./day
 import ./game
 import ./plan { Van }
-import ./rooms { Tenant, with_letter_put }
 import ./sound
+import ./tenants { Tenant, with_letter_put }
 
 pub data Aim { house: Size, gap: Size }
 

@@ -4,8 +4,8 @@ import ./day
 import ./game
 import ./hand
 import ./map_button { MapButton }
-import ./rooms { Tenant }
 import ./routes { Route }
+import ./tenants { Tenant }
 
 pub view RouteLine(route: Route) {
   live path = svg_path(route.points)

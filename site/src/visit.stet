@@ -7,8 +7,8 @@ import ./hints { hint_for }
 import ./nightfall { has_moved_well, is_complete, lights_up, wins }
 import ./places { Place }
 import ./plan { Plan, Van, after_booking }
-import ./rooms { look_alike, with_letter_put }
 import ./search { can_win, is_win_for }
+import ./tenants { look_alike, with_letter_put }
 import ./town { Town }
 import ./verdict { Verdict, is_right_about, verdict_on }
 
@@ -57,12 +57,15 @@ pub fn Visit.new(place: Place, saved: [Van]) -> Visit {
 
 pub fn Visit.book(edit self, van: Van) {
   spec is_where_it_shows = look_alike((old @plan).with_vans([van]), old @plan)
-  claim if (old @plan).vans.has(van) { @plan == old @plan }
   claim if old @hour == :morning and not is_where_it_shows {
     @plan.vans == after_booking((old @plan).vans, van, @plan.words)
   } else {
     @plan == old @plan
   }
+
+  // Booking the same van again doesn't even change its turn. The claim above says so only if
+  // `look_alike` is right about that, and this one doesn't rely on it.
+  claim if (old @plan).vans.has(van) { @plan == old @plan }
 
   // Nothing changes unless the player can see that a letter has moved.
   claim if look_alike(@plan, old @plan) { identical(self, old self) }

@@ -6,8 +6,9 @@ import ./game
 import ./hand { Aim }
 import ./map_button { MapButton }
 import ./plan { Plan }
-import ./rooms { Gap, Room, Tenant, gaps_in, rooms_in, widest_room, word_so_far }
+import ./rooms { Gap, Room, gaps_in, rooms_in, widest_room, word_so_far }
 import ./streets { lot_height }
+import ./tenants { Tenant }
 
 const window_y = 86.0
 
