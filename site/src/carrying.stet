@@ -12,8 +12,9 @@ import ./tenants { Tenant }
 // Where the letter is on the map, while it's being dragged.
 pub var position: Point? = none
 
-// A browser takes a finger's short drag for a tap as well, which would pick the letter up again.
-pub var has_touch_dragged = false
+// Any drop sets this, and each new touch clears it. So at a touch's end, it says whether that touch
+// dropped a letter.
+var has_dropped = false
 
 pub live drag = dragging.drag<Tenant>(
   on.lift: hand.pick_up(value),
@@ -37,7 +38,24 @@ task scroll_along {
   }
 }
 
-pub fn begin_touch() { @has_touch_dragged = false }
+// The area that letters are dragged in. A browser has its own uses for a finger, and this keeps
+// them out of a drag.
+pub view DragArea(children: view(), ...div) {
+  <div
+    on.touchstart={@has_dropped = false}
+    on.touchmove={
+      // The page would scroll under the letter.
+      if @drag.is_pressed { event.prevent_default() }
+    }
+    on.touchend={
+      // A short drag would count as a tap as well, and pick the letter up again.
+      if @has_dropped { event.prevent_default() }
+    }
+    ...
+  >
+    children()
+  </div>
+}
 
 // A letter that's only pressed isn't in the hand yet, but would be once the pointer moved.
 pub fn call_off() {
@@ -83,7 +101,7 @@ fn gap_under(point: Point) -> Aim? {
 }
 
 fn drop() {
-  @has_touch_dragged = true
+  @has_dropped = true
   follow()
   (some(tenant), some(point)) = (hand.held, @position) else return abandon()
   @position = none

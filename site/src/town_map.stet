@@ -1,6 +1,6 @@
 // The map, which is drawn in layers from the ground up.
 import ./building { Building, Shingles }
-import ./carrying
+import ./carrying { DragArea }
 import ./day
 import ./game
 import ./hand
@@ -20,12 +20,7 @@ pub view TownMap() {
   live plan = hand.preview
   live routes = routes_for(@plan.vans, screen.layout)
 
-  <div
-    class="map"
-    on.touchstart={carrying.begin_touch()}
-    on.touchmove={if carrying.drag.is_pressed { event.prevent_default() }}
-    on.touchend={if carrying.has_touch_dragged { event.prevent_default() }}
-  >
+  <DragArea class="map">
     <svg
       viewBox="{@bounds.left} {@bounds.top} {@bounds.width} {@bounds.height}"
       role="group"
@@ -53,7 +48,7 @@ pub view TownMap() {
       for route in @routes key route.van.from { <MovingVan route={route}/> }
       <CarriedLetter/>
     </svg>
-  </div>
+  </DragArea>
 }
 
 // This is the part of a house that can still be seen after dark.
